@@ -1,0 +1,27 @@
+// Times to the minute. Every limit is measured in UTC, and offsets only say what local clocks show.
+import time
+
+pub const minutes_per_day = 24 * 60
+
+// Minutes since 1970 in UTC. The range holds the years 0 to 9999.
+pub type Minute = Int where -5_000_000_000 <= it <= 5_000_000_000
+
+// How many minutes local clocks are ahead of UTC.
+pub type Offset = time.Offset
+
+// Reads a time such as 2027-03-01T06:30+01:00 or 2027-03-01 05:30:00Z. It has to have an offset,
+// because a guess at one would make duties and rests look longer or shorter than they are.
+pub fn parse(text: Str) -> (Minute, Offset)? {
+  date = try text.slice(0, 10)
+  time_of_day = try text.slice(11, 16)
+  zone = (try text.slice(16, text.size)).trim_prefix(":00")
+  if text[10] is not ('T' | ' ') { return none }
+
+  (stamp, offset) = time.Timestamp.parse_zoned("{date}T{time_of_day}:00{zone}") catch _ {
+    return none
+  }
+
+  (seconds, nanoseconds) = stamp.to_parts()
+  if nanoseconds != 0 { return none }
+  (try Minute.of(seconds.floor_div(60)), offset)
+}

@@ -1,0 +1,46 @@
+const header = "flight,from,to,departs,arrives\n"
+const good_row = "A1,AMS,LHR,2027-03-01T07:00+01:00,2027-03-01T07:20Z\n"
+
+fn refusal(text: Str) -> Text {
+  _ = parse(text) catch e { return e.message }
+  "accepted"
+}
+
+test "a flight's length allows for time zones" {
+  [flight] = parse(header + good_row) else panic("there's one row")
+  expect (flight.number, flight.from, flight.to) == ("A1", "AMS", "LHR")
+  expect (flight.minutes(), flight.from_offset, flight.to_offset) == (80, 60, 0)
+}
+
+test "rows and columns may come in any order, among other columns" {
+  flights = parse("""
+    To, From ,Flight,seats,Arrives,Departs
+    AMS,LHR,A2,90,2027-03-01T10:00Z,2027-03-01T09:00Z
+    LHR, AMS , A1,90,2027-03-01T08:00Z,2027-03-01T07:00Z
+    """)
+
+  expect flights.map(flight => "{flight.number} {flight.from}") == ["A1 AMS", "A2 LHR"]
+}
+
+test "a schedule may have no flights, but it needs its header" {
+  expect parse(header).is_empty()
+  expect refusal("") == "line 1: there's no column named flight"
+  expect refusal("flight,from,to,departs\n") == "line 1: there's no column named arrives"
+}
+
+test "a flight number may be used again, but not for the same departure" {
+  expect parse(header + good_row + good_row.replace("03-01", "03-02")).size == 2
+  expect refusal(header + good_row + good_row.replace("07:00+01:00", "06:00Z"))
+    == "line 3: this flight is already on line 2"
+}
+
+test "a bad row is refused with its line" {
+  expect refusal(header + good_row.replace("A1", " ")) == "line 2: the flight has no number"
+  expect refusal(header + good_row.replace("07:20Z", "06:00Z"))
+    == "line 2: the flight has to arrive after it departs"
+  expect refusal(header + good_row.replace("07:20Z", "07:20"))
+    == "line 2: arrives must be a time with its offset from UTC, as in 2027-03-01T06:30+01:00"
+  expect refusal(header + good_row.replace("LHR", "lhr"))
+    == "to: must be a code of capital letters and digits, on line 2"
+  expect refusal(header + "A1,AMS\n").contains("line 2")
+}
