@@ -1,0 +1,43 @@
+import ./samples { at, flight, rules_json, usual_rules }
+
+fn refusal(from: Str, to: Str) -> Text {
+  _ = parse(rules_json.replace(from, to)) catch e { return "{e.path} {e.reason}" }
+  "accepted"
+}
+
+test "an airport may have its own connection time and hotel price" {
+  rules = usual_rules()
+  expect rules.connection.min_at("LHR") == 45 and rules.connection.min_at("AMS") == 30
+  expect rules.expenses.hotel_at("LHR") == 300 and rules.expenses.hotel_at("OSL") == 200
+}
+
+test "a shorter duty goes by the local time of reporting" {
+  duty = usual_rules().duty
+  for (departs, limit) in [(2259, 720), (2300, 600), (30, 600), (559, 600), (600, 720)] {
+    first = flight("AMS", "LHR", at(0, departs), 60)
+    expect duty.max_minutes_from(first) == limit
+    expect duty.max_minutes_from(Flight { ..first, departs: first.departs - 120, from_offset: 120 })
+      == limit
+  }
+}
+
+test "where shorter duties overlap, the lowest limit holds" {
+  window = `{"reporting_from": "04:00", "before": "07:00", "max_minutes": 660}`
+  duty = parse(rules_json.replace(`600}]`, "600}, {window}]")).duty
+  for (departs, limit) in [(530, 600), (600, 660), (759, 660), (800, 720)] {
+    expect duty.max_minutes_from(flight("AMS", "LHR", at(1, departs), 60)) == limit
+  }
+}
+
+test "rules that are misspelled, missing or out of range are refused" {
+  expect refusal("max_flights", "max_flight").starts_with("duty.max_flight ")
+  expect refusal(`"max_duties": 3,`, "") == "trip.max_duties is needed"
+  expect refusal(`"max_duties": 3`, `"max_duties": 0`) == "trip.max_duties must be 1 to 100"
+  expect refusal(`["AMS"]`, "[]") == "bases must name at least one airport"
+  expect refusal(`"LHR": 45`, `"lhr": 45`).starts_with("connection.min_minutes_at.lhr ")
+  expect refusal(`"ride": 80`, `"ride": -1`) == "expenses.ride must be 0 to 100000000"
+  expect refusal(`"ride": 80`, `"ride": 0.001`)
+    == "expenses.ride must have at most 2 digits after the point"
+  expect refusal("2160", "599") == "rest has min_minutes above max_minutes"
+  expect refusal("05:00", "22:00") == "duty.shorter[0] needs two different times of day"
+}
