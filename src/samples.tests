@@ -1,6 +1,7 @@
 // Rules and flights that the tests share.
 import ./rules { Rules }
 import ./schedule { Airport, Flight }
+import ./trips { Duty, Leg, Trip }
 
 pub const rules_json = `
   {
@@ -32,4 +33,17 @@ pub fn at(day: Int, hhmm: Int) -> Int { (day * 24 + hhmm / 100) * 60 + hhmm % 10
 
 pub fn flight(from: Airport, to: Airport, departs: Int, minutes: Int) -> Flight {
   Flight { number: "{from}{departs}", from, to, departs, arrives: departs + minutes }
+}
+
+pub fn work(from: Airport, to: Airport, departs: Int, minutes: Int) -> Leg {
+  Leg { flight: flight(from, to, departs, minutes), role: :work }
+}
+
+pub fn ride(from: Airport, to: Airport, departs: Int, minutes: Int) -> Leg {
+  Leg { flight: flight(from, to, departs, minutes), role: :ride }
+}
+
+// A trip from AMS, with a list of legs for each duty.
+pub fn trip(duties: [List<Leg>]) -> Trip {
+  Trip { base: "AMS", duties: duties.map(legs => Duty { legs }) }
 }

@@ -1,0 +1,38 @@
+// A trip is a row of duties with a layover between each two, and a duty is a row of legs.
+import ./rules { Rules }
+import ./schedule { Airport, Flight }
+
+pub type Role = work | ride
+
+pub data Leg { flight: Flight, role: Role }
+pub data Duty { legs: List<Leg> } where legs.size > 0
+pub data Trip { base: Airport, duties: List<Duty> } where duties.size > 0
+
+pub fn Duty.first(self) -> read Flight { @legs[0].flight }
+pub fn Duty.last(self) -> read Flight { @legs[@legs.size - 1].flight }
+
+pub fn Duty.report(self, rules: Rules) -> Int { @first().departs - rules.duty.report_minutes }
+pub fn Duty.release(self, rules: Rules) -> Int { @last().arrives + rules.duty.release_minutes }
+
+// From report to release, whether the crew works or rides.
+pub fn Duty.minutes(self, rules: Rules) -> Int { @release(rules) - @report(rules) }
+
+pub fn Duty.leg_count(self, role: Role) -> Int { @legs.count(leg => leg.role == role) }
+
+pub fn Duty.leg_minutes(self, role: Role) -> Int {
+  @legs.sum(leg => if leg.role == role { leg.flight.minutes() } else { 0 })
+}
+
+pub fn Duty.rest_before(self, next: Duty, rules: Rules) -> Int {
+  next.report(rules) - @release(rules)
+}
+
+pub fn Trip.first(self) -> read Duty { @duties[0] }
+pub fn Trip.last(self) -> read Duty { @duties[@duties.size - 1] }
+
+pub fn Trip.minutes_away(self, rules: Rules) -> Int {
+  @last().release(rules) - @first().report(rules)
+}
+
+pub fn Trip.leg_count(self, role: Role) -> Int { @duties.sum(duty => duty.leg_count(role)) }
+pub fn Trip.leg_minutes(self, role: Role) -> Int { @duties.sum(duty => duty.leg_minutes(role)) }
