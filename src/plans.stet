@@ -1,0 +1,72 @@
+// A plan can only be made here, so whatever is printed has passed these checks.
+import ./legality { is_round_trip, meets_limits }
+import ./rules { Rules }
+import ./schedule { Flight }
+import ./trips { Leg, Trip }
+
+pub type Plan {
+  pub readonly flights: List<Flight>,
+  pub readonly rules: Rules,
+  pub readonly trips: List<Trip>,
+  pub readonly uncovered: List<Flight>,
+}
+  claim every trip in @trips { is_round_trip(trip, @rules) and meets_limits(trip, @rules) }
+
+  // Every flight has exactly one working crew or is listed as uncovered, and never both.
+  claim every flight in @flights {
+    working_crews(@trips, flight) == if @uncovered.has(flight) { 0 } else { 1 }
+  }
+
+  // Nobody works or rides a flight that's not in the schedule, or that has no crew to fly it.
+  claim every leg in all_legs(@trips) {
+    @flights.has(leg.flight) and not @uncovered.has(leg.flight)
+  }
+
+spec fn all_legs(trips: [Trip]) -> [Leg] {
+  trips.flat_map(trip => trip.duties.flat_map(duty => duty.legs))
+}
+
+spec fn working_crews(trips: [Trip], flight: Flight) -> Int {
+  all_legs(trips).count(leg => leg.role == :work and leg.flight == flight)
+}
+
+pub type Flaw = illegal_trip | unknown_flight | two_crews | ride_without_crew
+
+pub fn Plan.of(flights: [Flight], rules: Rules, trips: [Trip]) -> Plan {
+  claim if succeeds { result.flights == flights and result.trips == trips }
+  claim if succeeds { identical(result.rules, rules) }
+
+  if not trips.all(trip => legality.is_legal(trip, rules)) { fail Flaw.illegal_trip }
+
+  legs = trips.flat_map(trip => trip.duties.flat_map(duty => duty.legs))
+  scheduled = Set.of(flights)
+  if not legs.all(leg => scheduled.has(leg.flight)) { fail Flaw.unknown_flight }
+
+  worked = worked_once(legs) else fail Flaw.two_crews
+  if not legs.all(leg => worked.has(leg.flight)) { fail Flaw.ride_without_crew }
+
+  Plan { flights, rules, trips, uncovered: flights.filter(flight => not worked.has(flight)) }
+}
+
+// Returns the flights that these legs work, or none if one is worked twice.
+fn worked_once(legs: [Leg]) -> Set<Flight>? {
+  claim if result is some(found) {
+    every flight: Flight {
+      legs.count(leg => leg.role == :work and leg.flight == flight) == Int(found.has(flight))
+    }
+  }
+
+  var worked = Set<Flight>()
+  for at, leg in legs {
+    invariant every flight: Flight {
+      legs[..at].count(done => done.role == :work and done.flight == flight)
+        == Int(worked.has(flight))
+    }
+
+    if leg.role == :ride { continue }
+    if worked.has(leg.flight) { return none }
+    worked.add(leg.flight)
+  }
+
+  worked
+}
