@@ -1,0 +1,126 @@
+// Which flights can follow which, and the clocks that a crew carries from one to the next. A flight
+// is known here by its position in the schedule.
+import ./rules { Rules }
+import ./schedule { Flight }
+import ./trips { Duty, Leg, Role, Trip }
+
+pub type Network {
+  pub readonly flights: List<Flight>,
+  pub readonly rules: Rules,
+  duty_limits: List<Int>,
+  feeders: List<Feeders>,
+  by_arrival: List<Int>,  // Sorted by airport and time, so that each flight's feeders are a run.
+}
+
+data Feeders { connecting: Run, resting: Run }
+data Run { start: Int, end: Int }
+
+pub fn Network.new(take flights: List<Flight>, take rules: Rules) -> Network {
+  require every i in 1..flights.size { flights[i - 1].departs <= flights[i].departs }
+
+  by_arrival =
+    List.filled_by(flights.size, i => i).sorted_by(i => (flights[i].to[..], flights[i].arrives))
+
+  off_duty = rules.duty.release_minutes + rules.duty.report_minutes
+  longest_wait = rules.connection.max_minutes else rules.duty.max_minutes
+  longest_rest = rules.rest.max_minutes else rules.trip.max_minutes
+  feeders = flights.map(flight => {
+    shortest_wait = rules.connection.min_at(flight.from)
+    shortest_stay = max(shortest_wait, rules.rest.min_minutes + off_duty)
+    Feeders {
+      connecting: landed_before(flights, by_arrival, flight, shortest_wait, longest_wait),
+      resting: landed_before(flights, by_arrival, flight, shortest_stay, longest_rest + off_duty),
+    }
+  })
+
+  duty_limits = flights.map(flight => Int(rules.duty.max_minutes_from(flight)))
+  Network { flights, rules, duty_limits, feeders, by_arrival }
+}
+
+// The flights that land where `next` leaves, from `least` to `most` minutes before it does.
+fn landed_before(flights: [Flight], by_arrival: [Int], next: Flight, least: Int, most: Int) -> Run {
+  start = by_arrival.partition_point(i => {
+    (flights[i].to[..], Int(flights[i].arrives)) < (next.from[..], next.departs - most)
+  })
+
+  end = by_arrival.partition_point(i => {
+    (flights[i].to[..], Int(flights[i].arrives)) <= (next.from[..], next.departs - least)
+  })
+
+  Run { start, end: max(start, end) }
+}
+
+// The flights from which a crew can connect to this one in the same duty.
+pub fn Network.connecting(self, flight: Int) -> [Int] {
+  run = @feeders[flight].connecting
+  @by_arrival[run.start..run.end]
+}
+
+// The flights after which a crew can lay over, and then begin a duty with this one.
+pub fn Network.resting(self, flight: Int) -> [Int] {
+  run = @feeders[flight].resting
+  @by_arrival[run.start..run.end]
+}
+
+// Where a trip stands against its limits on time. These don't depend on who works and who rides.
+pub data Clocks { trip_start: Int, duties: Int, duty_start: Int, deadline: Int }
+
+// Whether these clocks leave a crew at least as free as the others do, after the same flight.
+pub fn Clocks.are_as_free_as(self, other: Clocks) -> Bool {
+  @trip_start >= other.trip_start
+    and @duties <= other.duties
+    and @duty_start >= other.duty_start
+    and @deadline >= other.deadline
+}
+
+pub fn Network.report(self, flight: Int) -> Int {
+  @flights[flight].departs - @rules.duty.report_minutes
+}
+
+pub fn Network.release(self, flight: Int) -> Int {
+  @flights[flight].arrives + @rules.duty.release_minutes
+}
+
+// The clocks of a trip that begins with this flight, or none if it's too long for that.
+pub fn Network.begin_trip(self, flight: Int) -> Clocks? { @begin_duty(flight, @report(flight), 1) }
+
+// Whether a crew on one of the `connecting` flights has the time for this one.
+pub fn Network.can_connect(self, clocks: Clocks, flight: Int) -> Bool {
+  @release(flight) <= clocks.deadline
+}
+
+// The clocks of a crew that rests after `inbound`, one of the `resting` flights, and then takes
+// `flight`. It's none if that breaks a limit.
+pub fn Network.lay_over(self, clocks: Clocks, inbound: Int, flight: Int) -> Clocks? {
+  if clocks.duties == @rules.trip.max_duties { return none }
+
+  released = @release(inbound)
+  is_short = @report(flight) - released < released - clocks.duty_start
+  if is_short and @rules.rest.at_least_previous_duty { return none }
+  @begin_duty(flight, clocks.trip_start, clocks.duties + 1)
+}
+
+fn Network.begin_duty(self, flight: Int, trip_start: Int, duties: Int) -> Clocks? {
+  duty_start = @report(flight)
+  deadline = min(duty_start + @duty_limits[flight], trip_start + @rules.trip.max_minutes)
+  if @release(flight) > deadline { return none }
+  Clocks { trip_start, duties, duty_start, deadline }
+}
+
+// A trip as the search holds it.
+pub type Route = List<Step>
+pub data Step { flight: Int, role: Role, begins_duty: Bool }
+
+pub fn Network.trip(self, route: [Step]) -> Trip {
+  var duties = List<Duty>()
+  for step in route {
+    leg = Leg { flight: @flights[step.flight], role: step.role }
+    if step.begins_duty {
+      duties.push(Duty { legs: [leg] })
+    } else {
+      duties[duties.size - 1].legs.push(leg)
+    }
+  }
+
+  Trip { base: @flights[route[0].flight].from, duties }
+}
