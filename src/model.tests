@@ -1,0 +1,127 @@
+// Small random airlines, and a slow model that tries every trip. It shares nothing with the search.
+import random { Rng }
+import time
+import ./legality
+import ./rules {
+  ConnectionRules, DutyRules, Expenses, Money, PayRules, RestRules, Rules, Share, ShorterDuty,
+  TripRules,
+}
+import ./samples
+import ./schedule { Airport, Flight }
+import ./trips { Duty, Leg, Role, Trip }
+
+const airports: List<Airport> = ["AMS", "LHR", "OSL"]
+
+// Times and limits are close to multiples of half an hour, so that trips often just meet a limit or
+// just miss it.
+fn minutes(edit rng: Rng, least_halves: Int, most_halves: Int) -> Int {
+  rng.between(least_halves, most_halves) * 30 + Int(rng.chance(0.15))
+}
+
+fn perhaps(edit rng: Rng, limit: Int) -> Int? {
+  if rng.chance(0.6) { limit } else { none }
+}
+
+pub fn random_flights(edit rng: Rng, count: Int) -> List<Flight> {
+  var flights = List<Flight>()
+  for i in 0..count {
+    from = rng.below(3)
+    to = (from + rng.between(1, 2)) % 3
+    departs = minutes(edit rng, 0, 60)
+    flight = samples.flight(airports[from], airports[to], departs, minutes(edit rng, 1, 6))
+    flights.push(Flight { ..flight, number: "F{i}", from_offset: from * 60, to_offset: to * 60 })
+  }
+
+  flights.sorted_by(flight => flight.departs)
+}
+
+pub fn random_rules(edit rng: Rng) -> Rules {
+  night = ShorterDuty {
+    reporting_from: time.TimeOfDay.from_ms_since_midnight(rng.between(12, 23) * 3_600_000),
+    before: time.TimeOfDay.from_ms_since_midnight(rng.between(0, 6) * 3_600_000),
+    max_minutes: minutes(edit rng, 5, 16),
+  }
+
+  Rules {
+    bases: copy airports[..rng.between(1, 2)],
+    connection: ConnectionRules {
+      min_minutes: minutes(edit rng, 0, 2),
+      min_minutes_at: Map.of_pairs([(airports[1], minutes(edit rng, 0, 6))]),
+      max_minutes: perhaps(edit rng, minutes(edit rng, 4, 12)),
+    },
+    duty: DutyRules {
+      report_minutes: minutes(edit rng, 0, 2),
+      release_minutes: minutes(edit rng, 0, 1),
+      max_minutes: minutes(edit rng, 8, 28),
+      shorter: [night],
+      max_flying_minutes: perhaps(edit rng, minutes(edit rng, 5, 10)),
+      max_flights: perhaps(edit rng, rng.between(1, 3)),
+    },
+    rest: RestRules {
+      min_minutes: minutes(edit rng, 1, 12),
+      max_minutes: perhaps(edit rng, minutes(edit rng, 16, 40)),
+      at_least_previous_duty: rng.chance(0.5),
+    },
+    trip: TripRules {
+      max_minutes: minutes(edit rng, 24, 70),
+      max_duties: rng.between(1, 4),
+      max_flying_minutes: perhaps(edit rng, minutes(edit rng, 5, 16)),
+    },
+    pay: PayRules {
+      per_hour: Money(rng.below(200)),
+      ride_percent: Share(rng.between(0, 100)),
+      min_minutes_per_duty: minutes(edit rng, 0, 8),
+      duty_percent: Share(rng.between(0, 60)),
+      away_percent: Share(rng.between(0, 40)),
+    },
+    expenses: Expenses {
+      hotel_night: Money(rng.below(300)),
+      hotel_night_at: Map.of_pairs([(airports[2], Money(rng.below(600)))]),
+      ride: Money(rng.below(200)),
+      allowance_per_hour: Money(rng.below(10)),
+    },
+  }
+}
+
+pub fn legal_trips(flights: [Flight], rules: Rules) -> List<Trip> {
+  var found = List<Trip>()
+  for flight in flights {
+    for role in Role.all {
+      trip = Trip { base: flight.from, duties: [Duty { legs: [Leg { flight, role }] }] }
+      if rules.bases.has(trip.base) { grow(trip, flights, rules, edit found) }
+    }
+  }
+
+  found
+}
+
+fn grow(trip: Trip, flights: [Flight], rules: Rules, edit found: List<Trip>) {
+  if legality.is_legal(trip, rules) { found.push(trip) }
+
+  last = trip.last().last()
+  for flight in flights {
+    if flight.from != last.to or flight.departs < last.arrives { continue }
+    for role in Role.all {
+      var same_duty = trip, next_duty = trip
+      same_duty.duties[trip.duties.size - 1].legs.push(Leg { flight, role })
+      next_duty.duties.push(Duty { legs: [Leg { flight, role }] })
+      grow(same_duty, flights, rules, edit found)
+      grow(next_duty, flights, rules, edit found)
+    }
+  }
+}
+
+pub fn flights_of(trip: Trip, role: Role) -> List<Flight> {
+  trip.duties.flat_map(duty => duty.legs).filter(leg => leg.role == role).map(leg => leg.flight)
+}
+
+// Drops the trips that ride on a flight that no trip works, until there are none.
+pub fn flyable_trips(flights: [Flight], rules: Rules) -> List<Trip> {
+  var left = legal_trips(flights, rules)
+  loop {
+    worked = Set.of(left.flat_map(trip => flights_of(trip, :work)))
+    count = left.size
+    left.retain(trip => flights_of(trip, :ride).all(flight => worked.has(flight)))
+    if left.size == count { return left }
+  }
+}
