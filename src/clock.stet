@@ -21,7 +21,20 @@ pub fn parse(text: Str) -> (Minute, Offset)? {
     return none
   }
 
+  // A year is spare at each end, so that report and release times can be printed too.
+  if date.starts_with("0000") or date.starts_with("9999") { return none }
+
   (seconds, nanoseconds) = stamp.to_parts()
   if nanoseconds != 0 { return none }
   (try Minute.of(seconds.floor_div(60)), offset)
 }
+
+// What local clocks show, as in 2027-03-01 06:30.
+pub fn local_text(minute: Int, offset: Offset) -> Text {
+  moment = Moment.from_seconds((minute + offset) * 60)
+  time_of_day = time.time_of_day(moment)
+  "{time.date(moment)} {time_of_day.hour.zero_pad(2)}:{time_of_day.minute.zero_pad(2)}"
+}
+
+// Hours and minutes, as in 31:05.
+pub fn length_text(minutes: Size) -> Text { "{minutes / 60}:{(minutes % 60).zero_pad(2)}" }

@@ -8,6 +8,7 @@ test "a time is read as minutes in UTC, with its offset" {
 test "a time is refused unless it's a whole minute with an offset" {
   text = each(
     "",
+    "9999-12-31T23:59Z",
     "2027-03-01T06:30",
     "2027-03-01T06:30:15Z",
     "2027-03-01T06:30:00.5Z",
@@ -18,4 +19,9 @@ test "a time is refused unless it's a whole minute with an offset" {
   )
 
   expect parse(text) is none
+}
+
+test "times print as local clocks show them" {
+  expect local_text(90, 0) == "1970-01-01 01:30" and local_text(90, -120) == "1969-12-31 23:30"
+  expect length_text(0) == "0:00" and length_text(1865) == "31:05"
 }

@@ -10,8 +10,6 @@ pub fn Trail.new() -> Trail<State> { Trail {} }
 
 // Keeps the partial trips that end with the next flight.
 pub fn Trail.add_flight<State: Plain>(edit self, partials: [Partial<State>]) {
-  from partials
-
   @partials.extend(partials)
   @starts.push(@partials.size)
 }

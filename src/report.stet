@@ -1,0 +1,92 @@
+// Writes a plan for people to read. Times are local to their airports.
+import unicode
+import ./clock { length_text, local_text }
+import ./pay { Cost }
+import ./plans { Plan }
+import ./reach { Obstacle }
+import ./rules { Money, Rules }
+import ./schedule { Flight }
+import ./trips { Duty, Trip }
+
+pub fn write(plan: Plan, obstacles: Map<Flight, Obstacle>) -> Text {
+  var out = ""
+  for i, trip in plan.trips { out.add("{trip_text(i + 1, trip, plan.rules)}\n") }
+  if not plan.uncovered.is_empty() {
+    rows = plan.uncovered.map(flight => {
+      obstacle = obstacles.get(flight) else panic("only a flight with an obstacle is uncovered")
+      flight_cells(flight) + ["{obstacle.explanation}"]
+    })
+
+    out.add("Uncovered flights\n{indented_table("  ", rows)}\n")
+  }
+
+  out + summary(plan)
+}
+
+fn trip_text(number: Int, trip: Trip, rules: Rules) -> Text {
+  cost = pay.cost(trip, rules)
+  duties = trip.duties.size.with_noun("duty", "duties")
+  away = length_text(trip.minutes_away(rules))
+  var out = "Trip {number} from {trip.base}: {duties}, {away} away, cost {money(cost.total())}\n"
+  for i, duty in trip.duties {
+    if i > 0 {
+      rest = trip.duties[i - 1].rest_before(duty, rules)
+      nights = pay.hotel_nights(rest).with_noun("hotel night")
+      out.add("  Layover in {duty.first().from}: {length_text(rest)} rest, {nights}\n")
+    }
+
+    out.add(duty_text(i + 1, duty, rules))
+  }
+
+  out.add("  Pay {money(cost.wages)} for {length_text(cost.paid_minutes)}, ")
+  out.add("allowance {money(cost.allowance)}, hotels {money(cost.hotels)}, ")
+  out + "rides {money(cost.fares)}\n"
+}
+
+fn duty_text(number: Int, duty: Duty, rules: Rules) -> Text {
+  report = local_text(duty.report(rules), duty.first().from_offset)
+  release = local_text(duty.release(rules), duty.last().to_offset)
+  lengths =
+    "{length_text(duty.minutes(rules))} on duty, {length_text(duty.leg_minutes(:work))} flying"
+  rows = duty.legs.map(leg => ["{leg.role.name}"] + flight_cells(leg.flight))
+  "  Duty {number}: report {report}, release {release}, {lengths}\n{indented_table("    ", rows)}"
+}
+
+fn flight_cells(flight: Flight) -> List<Text> {
+  [
+    flight.number,
+    "{flight.from} {local_text(flight.departs, flight.from_offset)}",
+    "{flight.to} {local_text(flight.arrives, flight.to_offset)}",
+    length_text(flight.minutes()),
+  ]
+}
+
+fn indented_table(indent: Str, rows: [List<Text>]) -> Text {
+  unicode.format_table(rows, []).lines().map(line => "{indent}{line}\n").join("")
+}
+
+fn summary(plan: Plan) -> Text {
+  costs = plan.trips.map(trip => pay.cost(trip, plan.rules))
+  covered = plan.flights.size - plan.uncovered.size
+  flights = "{covered.with_commas()} of {plan.flights.size.with_noun("flight")} covered"
+  trips = plan.trips.size.with_noun("trip")
+  nights = costs.sum(cost => cost.nights).with_noun("hotel night")
+  rides = costs.sum(cost => cost.rides).with_noun("ride")
+  parts = [
+    "pay {total(costs, cost => cost.wages)}",
+    "allowance {total(costs, cost => cost.allowance)}",
+    "hotels {total(costs, cost => cost.hotels)}",
+    "rides {total(costs, cost => cost.fares)}",
+  ].join(", ")
+
+  "{flights} by {trips}, with {nights} and {rides}\n"
+    + "Total cost {total(costs, cost => cost.total())}: {parts}\n"
+}
+
+// One trip's cost fits in Money, but that of all the trips need not.
+fn total(costs: [Cost], part: fn(Cost) -> Money) -> Text {
+  cents = costs.sum(cost => i128(part(cost).units))
+  "{cents / 100}.{Int(cents % 100).zero_pad(2)}".with_commas()
+}
+
+fn money(amount: Money) -> Text { amount.text().with_commas() }
