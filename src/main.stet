@@ -1,47 +1,59 @@
-// program [FILE]
+// crew-trips FLIGHTS RULES
 //
-// Reads the named file, or standard input if there's none, passes the bytes to the rules module,
-// and writes the result to standard output.
+// Reads a schedule and an airline's rules, and prints crew trips that cover the schedule.
 import cli
 import io
 import system
+import ./planner
+import ./report
+import ./rules { Rules }
+import ./schedule { Flight }
 
-// Reads a file, and writes the result.
-data Options { file: cli.File? }
-
-Options is cli.Cli { file as "FILE" }
-
-// The ways that a run can fail. Each one holds the message for the user.
-type Failure = read_failed(Text) | write_failed(Text)
-
-// This keeps the whole input in memory. If it may be large, use the reader's `each_line` instead.
-fn read_input(file: cli.File?) -> List<u8> {
-  reader = if file is some(named) { io.reader(named.path()) } else { io.stdin() }
-  reader.read_all()
+// Chains flights into cheap, legal crew trips that start and end at base.
+data Options {
+  flights: cli.File,  // CSV with the columns flight, from, to, departs and arrives
+  rules: cli.File,    // JSON with the bases, limits and pay rules
 }
 
-// If you add commands that change saved data, have them all save through one function, and check
-// your rules about that data there (`stet doc PROVE-MORE.change`).
-fn run(options: Options) {
-  input = read_input(options.file) catch e { fail Failure.read_failed("{e}") }
-  output = input
-  io.with_stdout(printer => printer(output)) catch e {
-    fail Failure.write_failed("the output is incomplete: {e.text()}")
+Options is cli.Cli { flights as "FLIGHTS", rules as "RULES" }
+
+data BadInput { message: Text }
+
+fn read_text(file: cli.File) -> Text {
+  io.read_text(file.path()) catch e { fail BadInput { message: "{e.unquoted()}" } }
+}
+
+fn read_flights(file: cli.File) -> List<Flight> {
+  text = read_text(file)
+  schedule.parse(text) catch e { fail BadInput { message: "{file.text()}: {e.message}" } }
+}
+
+fn read_rules(file: cli.File) -> Rules {
+  text = read_text(file)
+  rules.parse(text) catch e { fail BadInput { message: "{file.text()}: {e}" } }
+}
+
+fn run(options: Options) -> Text {
+  flights = read_flights(options.flights)
+  airline = read_rules(options.rules)
+
+  // A misspelled airport would quietly lose its base or its own connection time.
+  for airport in airline.airports_missing_from(flights) {
+    Log.line("crew-trips: warning: the rules name {airport}, but no flight goes to or from it")
   }
-}
 
-// Prints the message on standard error, with any control characters escaped, and returns the code.
-fn report_error(exit_code: u8, message: Str) -> u8 {
-  io.report(exit_code, "program: {system.unquoted_line(message)}")
+  (plan, obstacles) = planner.make_plan(flights, airline)
+  report.write(plan, obstacles)
 }
 
 fn main() -> u8 {
-  options = cli.read<Options>("program") catch e { return cli.report(e) }
-  run(options) catch failure {
-    return match failure {
-      :read_failed(message) => report_error(2, message)
-      :write_failed(message) => report_error(3, message)
-    }
+  options = cli.read<Options>("crew-trips") catch e { return cli.report(e) }
+  output = run(options) catch e {
+    return io.report(2, "crew-trips: {system.unquoted_line(e.message)}")
+  }
+
+  io.with_stdout(print => print(output)) catch e {
+    return io.report(3, "crew-trips: the output is incomplete: {e}")
   }
 
   0

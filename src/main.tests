@@ -1,68 +1,69 @@
-// These tests run the real main on a simulated machine. Add your spec's examples here.
-import server/scenarios { CommandResult, check_concurrent, run_command, start_command }
+// These tests run the real main on a simulated machine.
+import server/scenarios { CommandResult, run_command, write_file }
 
-// Runs a test's commands on a machine that starts with these files.
-fn with_tool(scene: fn()) {
-  scenarios.run(main, autostart: false, files: [("in", "a\nb\n")], scene)
+const example_flights: Str = embed "../examples/flights.csv"
+const example_rules: Str = embed "../examples/rules.json"
+
+fn with_example(scene: fn()) {
+  files = [("flights.csv", example_flights), ("rules.json", example_rules)]
+  scenarios.run(main, autostart: false, files: files.map(x => (x.0, x.1.bytes)), scene)
 }
 
-// Commands that may run at the same time on the same files. List every command that writes, and one
-// that reads. The test pauses one command at each of its file operations in turn, and runs the
-// other meanwhile. If two runs never share a file, delete this table and its test.
-table Concurrent | arguments: Str {
-  read           | "in"
+fn plan_example() -> CommandResult { run_command("flights.csv rules.json") }
+
+fn refused(message: Str) -> CommandResult {
+  CommandResult { exit_code: 2, stderr: "crew-trips: {message}\n" }
 }
 
-test "two commands at once act as if one ran after the other" (
-  first: Concurrent,
-  second: Concurrent,
+test "the example is planned" with scenarios {
+  with_example(() => {
+    result = plan_example()
+    expect result.exit_code == 0 and result.stderr == ""
+    expect result.stdout.contains("9 of 10 flights covered")
+  })
+}
+
+test "an empty schedule has an empty plan, and airports that aren't in it are pointed out"
+    with scenarios {
+  with_example(() => {
+    write_file("flights.csv", "flight,from,to,departs,arrives\n")
+    expect plan_example() == CommandResult {
+      stdout: "0 of 0 flights covered by 0 trips, with 0 hotel nights and 0 rides\n"
+        + "Total cost 0.00: pay 0.00, allowance 0.00, hotels 0.00, rides 0.00\n",
+      stderr: ["AMS", "CPH", "LHR"]
+        .map(airport => {
+          "crew-trips: warning: the rules name {airport}, but no flight goes to or from it\n"
+        })
+        .join(""),
+    }
+  })
+}
+
+test "bad input is refused with its file and place" with scenarios {
+  with_example(() => {
+    expect run_command("none.csv rules.json") == refused("none.csv: no such file or folder")
+    expect run_command("flights.csv").exit_code == 2
+
+    write_file("rules.json", example_rules.replace("750", "-1"))
+    expect plan_example() == refused(`rules.json: "duty.max_minutes": must be 1 to 100000`)
+
+    write_file("flights.csv", example_flights.replace("07:20Z", "05:20Z"))
+    expect plan_example()
+      == refused("flights.csv: line 2: the flight has to arrive after it departs")
+  })
+}
+
+test "damaged input is planned or refused, and never crashes the program" (
+  damages_rules: Bool,
+  position: u16,
+  new_byte: u8?,
 ) with scenarios {
-  // `busy` lists the messages with which a command refuses to run beside another on purpose.
-  with_tool(() => check_concurrent(first.arguments, second.arguments, busy: ["it's busy"]))
-}
-
-// A test like this one suits a command that writes files. It tries a kill, a power loss and a
-// failing disk at each of the command's file operations, and then runs the command again. `reads`
-// are commands that print the state. Without them, it compares the files.
-//
-//   test "whatever fails, the state is the old one or the new one" with scenarios {
-//     with_tool(() => check_all_or_nothing("append in c", reads: ["show c"]))
-//   }
-
-// The generated input uses only a few words, so that the same word often appears more than once.
-table Word | text: Str {
-  a        | "a"
-  b        | "b"
-  blank    | ""
-}
-
-// Replace this with a model of your spec: work out the answer in a slow and obvious way, and
-// compare the whole output.
-test "matches a simple model" (words: List<Word>, ends_with_newline: Bool) with scenarios {
-  var input = words.map(word => word.text).join("\n")
-  if ends_with_newline { input += "\n" }
-  expected = input  // Compute this from `words`, as the spec describes.
-  with_tool(() => {
-    expect run_command("", input: input) == CommandResult { stdout: expected }
-  })
-}
-
-// Write one line for each case. Keep long output in a file:
-// `const expected: [u8] = embed "../test/a.out"`.
-test "the spec's examples, and each exit code" with scenarios {
-  with_tool(() => {
-    expect run_command("in") == CommandResult { stdout: "a\nb\n" }
-    expect run_command("x")
-      == CommandResult { exit_code: 2, stderr: "program: \"x\": no such file or folder\n" }
-    expect run_command("--help").stdout.contains("usage")
-  })
-}
-
-// To choose another code, print with `io.write_stdout`.
-test "a reader that goes away ends the tool with 141" with scenarios {
-  with_tool(() => {
-    process = start_command("in")
-    process.close_output()
-    expect process.wait_for_exit(1m) == 141
+  var input = copy (if damages_rules { example_rules } else { example_flights }).bytes
+  index = Int(position) % input.size
+  if new_byte is some(byte) { input[index] = byte } else { input.truncate(index) }
+  with_example(() => {
+    write_file(if damages_rules { "rules.json" } else { "flights.csv" }, input)
+    result = plan_example()
+    expect result.exit_code == if result.stdout.is_empty() { 2 } else { 0 }
   })
 }

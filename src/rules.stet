@@ -73,6 +73,14 @@ Rules is Json
 // An unknown name is refused, since a misspelled limit would otherwise go unenforced.
 pub fn parse(text: Str) -> Rules { json.decode_strict<Rules>(text) }
 
+// The airports that the rules name, but that no flight touches.
+pub fn Rules.airports_missing_from(self, flights: [Flight]) -> Set<Airport> {
+  var named = Set.of(@bases)
+  named.extend(@connection.min_minutes_at.keys())
+  named.extend(@expenses.hotel_night_at.keys())
+  named.difference(Set.of(flights.flat_map(flight => [flight.from, flight.to])))
+}
+
 pub fn ConnectionRules.min_at(self, airport: Str) -> Minutes {
   @min_minutes_at.get(airport) else @min_minutes
 }

@@ -1,0 +1,25 @@
+// Turns a schedule into a checked plan.
+import ./network { Network }
+import ./plans { Plan }
+import ./reach { Obstacle }
+import ./rules { Rules }
+import ./schedule { Flight }
+import ./trips { Trip }
+
+// The flights have to be in order of departure. Also returns why each uncovered one is uncovered.
+pub fn make_plan(flights: [Flight], rules: Rules) -> (Plan, Map<Flight, Obstacle>) {
+  claim result.0.flights == flights and identical(result.0.rules, rules)
+
+  network = Network(flights, rules)
+  var trips = List<Trip>(), obstacles = Map<Flight, Obstacle>()
+  for i, finding in reach.survey(network) {
+    match finding {
+      :route(route) => trips.push(network.trip(route))
+      :blocked(obstacle) => obstacles[flights[i]] = obstacle
+    }
+  }
+
+  trips.sort_by(trip => (trip.first().first().departs, trip.base[..]))
+  plan = Plan.of(flights, rules, trips) catch flaw { panic("the search made a bad plan: {flaw}") }
+  (plan, obstacles)
+}
