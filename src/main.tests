@@ -19,7 +19,19 @@ test "the example is planned" with scenarios {
   with_example(() => {
     result = plan_example()
     expect result.exit_code == 0 and result.stderr == ""
-    expect result.stdout.contains("9 of 10 flights covered")
+    expect result.stdout.ends_with(
+      "9 of 10 flights covered by 3 trips, with 1 hotel night and 1 ride\n"
+        + "Total cost 7,034.38: pay 5,825.00, allowance 559.38, hotels 450.00, rides 200.00\n"
+    )
+  })
+}
+
+test "the order of the rows doesn't change the plan" with scenarios {
+  with_example(() => {
+    before = plan_example()
+    lines = example_flights.lines()
+    write_file("flights.csv", "{lines[0]}\n{lines[1..].reversed().join("\n")}")
+    expect plan_example() == before
   })
 }
 

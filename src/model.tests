@@ -2,6 +2,7 @@
 import random { Rng }
 import time
 import ./legality
+import ./pay
 import ./rules {
   ConnectionRules, DutyRules, Expenses, Money, PayRules, RestRules, Rules, Share, ShorterDuty,
   TripRules,
@@ -124,4 +125,21 @@ pub fn flyable_trips(flights: [Flight], rules: Rules) -> List<Trip> {
     left.retain(trip => flights_of(trip, :ride).all(flight => worked.has(flight)))
     if left.size == count { return left }
   }
+}
+
+// The least that it costs to work every flight that can be worked, found over all sets of flights.
+pub fn least_cost(flights: [Flight], rules: Rules) -> Money {
+  var cheapest = Map.of_pairs([(0, Money(0))])
+  for trip in flyable_trips(flights, rules) {
+    worked = flights_of(trip, :work)
+      .sum(flight => 1 << (flights.find(flight) else panic("it's one of them")))
+    price = pay.cost(trip, rules).total()
+    for covered, so_far in copy cheapest {
+      if (covered & worked) != 0 { continue }
+      edit best = cheapest.get_or_insert(covered | worked, so_far + price)
+      best = min(best, so_far + price)
+    }
+  }
+
+  cheapest.get(cheapest.keys().max() else 0) else panic("that's one of its keys")
 }

@@ -1,25 +1,27 @@
 // Turns a schedule into a checked plan.
-import ./network { Network }
+import ./network { Network, Route }
 import ./plans { Plan }
 import ./reach { Obstacle }
 import ./rules { Rules }
 import ./schedule { Flight }
-import ./trips { Trip }
+import ./selection
 
 // The flights have to be in order of departure. Also returns why each uncovered one is uncovered.
 pub fn make_plan(flights: [Flight], rules: Rules) -> (Plan, Map<Flight, Obstacle>) {
   claim result.0.flights == flights and identical(result.0.rules, rules)
 
   network = Network(flights, rules)
-  var trips = List<Trip>(), obstacles = Map<Flight, Obstacle>()
+  var reserves = List<Route>(), obstacles = Map<Flight, Obstacle>()
   for i, finding in reach.survey(network) {
     match finding {
-      :route(route) => trips.push(network.trip(route))
+      :route(route) => reserves.push(route)
       :blocked(obstacle) => obstacles[flights[i]] = obstacle
     }
   }
 
+  var trips = selection.select(network, reserves).map(route => network.trip(route))
   trips.sort_by(trip => (trip.first().first().departs, trip.base[..]))
   plan = Plan.of(flights, rules, trips) catch flaw { panic("the search made a bad plan: {flaw}") }
+  if plan.uncovered != obstacles.keys() { panic("a flight that had a route was left uncovered") }
   (plan, obstacles)
 }
