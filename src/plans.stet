@@ -17,6 +17,9 @@ pub type Plan {
     working_crews(@trips, flight) == if @uncovered.has(flight) { 0 } else { 1 }
   }
 
+  // The uncovered list has nothing else in it, and repeats nothing that the schedule doesn't.
+  claim @uncovered == @flights.filter(flight => working_crews(@trips, flight) == 0)
+
   // Nobody works or rides a flight that's not in the schedule, or that has no crew to fly it.
   claim every leg in all_legs(@trips) {
     @flights.has(leg.flight) and not @uncovered.has(leg.flight)
