@@ -7,9 +7,13 @@ import csv
 import io
 import json
 import math
+import os
 import re
+import subprocess
+import tempfile
 from datetime import datetime, timedelta
 from fractions import Fraction
+from pathlib import Path
 
 
 def minutes(start, end):
@@ -165,3 +169,13 @@ def audit(flights_csv, rules_json, output):
         ),
     ], summary
     return len(uncovered), sum(totals)
+
+
+def plan_and_audit(flights_csv):
+    """Runs $PROGRAM on a schedule with the example's rules, and returns what `audit` does."""
+    rules = Path(__file__).resolve().parent.parent / "examples" / "rules.json"
+    with tempfile.TemporaryDirectory() as folder:
+        flights = Path(folder) / "flights.csv"
+        flights.write_text(flights_csv)
+        output = subprocess.check_output([os.environ["PROGRAM"], flights, rules], text=True)
+    return audit(flights_csv, rules.read_text(), output)

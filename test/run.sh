@@ -11,4 +11,10 @@ code=0
 test "$code" = 2
 grep -q 'no such file or folder' err
 
+if [ -w /dev/full ]; then
+  code=0
+  "$PROGRAM" "$examples/flights.csv" "$examples/rules.json" > /dev/full 2> err || code=$?
+  test "$code" = 3
+fi
+
 "$PROGRAM" --help | grep -q usage
