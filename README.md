@@ -55,7 +55,7 @@ limit that's left out doesn't apply. A trip may meet a limit exactly. Prices are
 | `trip.max_duties`, `trip.max_flying_minutes` ? | The most duties in a trip, and the most flying. |
 | `pay.per_hour` | The price of a paid hour. |
 | `pay.ride_percent` ? | How much of a ride's time is paid. It's 100 if left out. |
-| `pay.min_minutes_per_duty` ?, `pay.duty_percent` ? | A duty is paid for the most of its flying and rides, this guarantee, and this share of its length. |
+| `pay.min_minutes_per_duty` ?, `pay.duty_percent` ? | A duty is paid for its time in the air, this guarantee or this share of its length, whichever is most. |
 | `pay.away_percent` ? | A trip is paid for its duties, or for this share of its time away if that's more. |
 | `expenses.hotel_night` | The price of each 24 hours of a layover, or part of them. |
 | `expenses.hotel_night_at` ? | The same for particular airports, in its place. |
