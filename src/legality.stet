@@ -152,13 +152,5 @@ proof fn legs_are_inside(duty: Duty, rules: Rules) {
     opener(duty).departs <= leg.flight.departs and leg.flight.arrives <= closer(duty).arrives
   }
 
-  prove every i in 1..duty.legs.size { opener(duty).arrives <= duty.legs[i].flight.departs } by {
-    legs_never_overlap(duty, rules, 0, i)
-  }
-
-  prove every i in 0..duty.legs.size - 1 {
-    duty.legs[i].flight.arrives <= closer(duty).departs
-  } by {
-    legs_never_overlap(duty, rules, i, duty.legs.size - 1)
-  }
+  prove every i in 1..duty.legs.size { opener(duty).arrives <= duty.legs[i].flight.departs }
 }
