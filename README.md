@@ -71,8 +71,8 @@ in which:
 - every flight has exactly one working crew or is listed as uncovered, and a ride covers nothing
 - nobody works or rides a flight that's uncovered, or that isn't in the schedule
 - every trip is an unbroken journey from a base back to the same base
-- every trip meets all the limits above, to the minute. Finding which `duty.shorter` windows a
-  report time falls in is only tested.
+- every trip meets all the limits above, to the minute, including each `duty.shorter` window that's
+  open by local clocks when a duty reports
 
 **Proved:** in a trip that meets the limits, no two legs overlap, and at least the minimum rest lies
 between legs of different duties. A trip is never paid for fewer minutes than it flies, or than its

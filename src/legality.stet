@@ -1,6 +1,6 @@
 // Decides whether a finished trip is legal. The search has its own account of the limits, and this
 // one has the last word.
-import ./rules { Rules }
+import ./rules { Rules, reports_in }
 import ./schedule { Flight }
 import ./trips { Duty, Trip }
 
@@ -82,7 +82,11 @@ pub spec fn meets_limits(trip: Trip, rules: Rules) -> Bool {
 // Rides count toward a duty's length as worked flights do, but not toward its flying.
 spec fn duty_meets_limits(duty: Duty, rules: Rules) -> Bool {
   legs = duty.legs
-  span(opener(duty), closer(duty), rules) <= rules.duty.max_minutes_from(opener(duty))
+  length = span(opener(duty), closer(duty), rules)
+  length <= rules.duty.max_minutes
+    and (every window in rules.duty.shorter {
+      if reports_in(window, opener(duty), rules.duty) { length <= window.max_minutes }
+    })
     and at_most(flying(duty), rules.duty.max_flying_minutes)
     and at_most(legs.count(leg => leg.role == :work), rules.duty.max_flights)
     and every i in 1..legs.size {

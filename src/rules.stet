@@ -93,29 +93,49 @@ pub fn Expenses.hotel_at(self, airport: Str) -> Price {
 pub fn DutyRules.max_minutes_from(self, first: Flight) -> Limit {
   claim result <= @max_minutes
   claim every window in @shorter {
-    if window.holds(@local_report_time(first)) { result <= window.max_minutes }
+    if reports_in(window, first, self) { result <= window.max_minutes }
   }
 
   claim result == @max_minutes or any window in @shorter {
-    window.holds(@local_report_time(first)) and result == window.max_minutes
+    reports_in(window, first, self) and result == window.max_minutes
   }
 
   var limit = @max_minutes
   for window in @shorter {
-    if window.holds(@local_report_time(first)) { limit = min(limit, window.max_minutes) }
+    if @applies(window, first) { limit = min(limit, window.max_minutes) }
   }
 
   limit
 }
 
-// In minutes after midnight.
-fn DutyRules.local_report_time(self, first: Flight) -> Int {
-  (first.departs + first.from_offset - @report_minutes).floor_mod(clock.minutes_per_day)
+fn DutyRules.applies(self, window: ShorterDuty, first: Flight) -> Bool {
+  claim result == reports_in(window, first, self)
+
+  local_report = first.departs + first.from_offset - @report_minutes
+  spec today = local_report.floor_div(clock.minutes_per_day)
+  ms = local_report.floor_mod(clock.minutes_per_day) * 60_000
+  from = window.reporting_from.ms_since_midnight()
+  before = window.before.ms_since_midnight()
+  is_inside = if from < before { from <= ms < before } else { from <= ms or ms < before }
+  prove is_inside
+    == (is_open(window, today, local_report) or is_open(window, today - 1, local_report))
+  is_inside
 }
 
-fn ShorterDuty.holds(self, minute_of_day: Int) -> Bool {
-  ms = minute_of_day * 60_000
-  from = @reporting_from.ms_since_midnight()
-  before = @before.ms_since_midnight()
-  if from < before { from <= ms < before } else { from <= ms or ms < before }
+// Whether a duty that begins with this flight reports, by local clocks, while the window is open.
+pub spec fn reports_in(window: ShorterDuty, first: Flight, duty: DutyRules) -> Bool {
+  report = first.departs - duty.report_minutes
+  any day: Int { is_open(window, day, report + first.from_offset) }
+}
+
+// A window opens on every day, and closes when clocks next show `before`, that day or the next.
+spec fn is_open(window: ShorterDuty, opening_day: Int, local_minute: Int) -> Bool {
+  opens = ms_at(opening_day, window.reporting_from)
+  same_day = ms_at(opening_day, window.before)
+  closes = if opens < same_day { same_day } else { ms_at(opening_day + 1, window.before) }
+  opens <= local_minute * 60_000 < closes
+}
+
+spec fn ms_at(day: Int, shown: time.TimeOfDay) -> Int {
+  (((day * 24 + shown.hour) * 60 + shown.minute) * 60 + shown.second) * 1000 + shown.ms
 }

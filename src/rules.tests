@@ -41,3 +41,13 @@ test "rules that are misspelled, missing or out of range are refused" {
   expect refusal("2160", "599") == "rest has min_minutes above max_minutes"
   expect refusal("05:00", "22:00") == "duty.shorter[0] needs two different times of day"
 }
+
+test "a window holds before 1970, and where local clocks show another date than UTC" {
+  duty = usual_rules().duty
+  day = each(-700_000, -1, 0, 2_900_000)
+  from_offset = each(-720, -210, 345, 840)
+  for (departs, limit) in [(2259, 720), (2300, 600), (100, 600), (559, 600), (600, 720)] {
+    first = Flight { ..flight("AMS", "LHR", at(day, departs) - from_offset, 60), from_offset }
+    expect duty.max_minutes_from(first) == limit
+  }
+}
