@@ -74,9 +74,11 @@ in which:
 - every trip meets all the limits above, to the minute, including each `duty.shorter` window that's
   open by local clocks when a duty reports
 
-**Proved:** in a trip that meets the limits, no two legs overlap, and at least the minimum rest lies
-between legs of different duties. A trip is never paid for fewer minutes than it flies, or than its
-duties' guarantees.
+**Proved:**
+- In a trip that meets the limits, no two legs overlap, at least the minimum rest lies between legs
+  of different duties, and there are at least as many hotel nights as layovers.
+- A trip's pay, allowance, hotels and fares follow the rules above to the cent, and its cost is
+  their sum. It's never paid for fewer minutes than it flies, or than its duties' guarantees.
 
 **Only tested:**
 - That the search's plans pass the check. One that didn't would stop the program.
@@ -84,7 +86,7 @@ duties' guarantees.
   trip on small random schedules.
 - That plans are cheap. They aren't always the cheapest: 998 of 1,000 small random schedules get the
   cheapest plan there is, and the worst costs 2.6% more. On large ones the cheapest isn't known.
-- Reading the files, the rest of the costs, and the printed text. test/audit.py works out each
+- Reading the files, the plan's totals, and the printed text. test/audit.py works out each
   printed trip again from the input files.
 
 ## How it works

@@ -112,16 +112,16 @@ spec fn leaves_time_to_connect(inbound: Flight, outbound: Flight, rules: Rules) 
   inbound.arrives + needed <= outbound.departs
 }
 
-spec fn span(first: Flight, last: Flight, rules: Rules) -> Int {
+pub spec fn span(first: Flight, last: Flight, rules: Rules) -> Int {
   rules.duty.report_minutes + (last.arrives - first.departs) + rules.duty.release_minutes
 }
 
-spec fn flying(duty: Duty) -> Int {
+pub spec fn flying(duty: Duty) -> Int {
   duty.legs.sum(leg => if leg.role == :work { leg.flight.arrives - leg.flight.departs } else { 0 })
 }
 
-spec fn opener(duty: Duty) -> Flight { duty.legs[0].flight }
-spec fn closer(duty: Duty) -> Flight { duty.legs[duty.legs.size - 1].flight }
+pub spec fn opener(duty: Duty) -> Flight { duty.legs[0].flight }
+pub spec fn closer(duty: Duty) -> Flight { duty.legs[duty.legs.size - 1].flight }
 
 spec fn at_most(amount: Int, limit: Int?) -> Bool {
   if limit is some(most) { amount <= most }
