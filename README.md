@@ -66,11 +66,12 @@ Shares of time round up to the minute. A trip's pay and allowance each round to 
 Only cost keeps nights and rides down, so raise their prices to get fewer of them.
 
 ## What's proved, and what isn't
-**Checked on every run,** before anything is printed. The check is proved to let through only plans
-in which:
+**Checked on every run,** before anything is printed. The check is proved to let through just those
+plans in which:
 - every flight has exactly one working crew or is listed as uncovered, and a ride covers nothing
 - nobody works or rides a flight that's uncovered, or that isn't in the schedule
-- every trip is an unbroken journey from a base back to the same base
+- every trip is an unbroken journey from a base back to the same base, with no layover there, and
+  works at least one flight
 - every trip meets all the limits above, to the minute, including each `duty.shorter` window that's
   open by local clocks when a duty reports
 

@@ -11,6 +11,7 @@ pub type Plan {
   pub readonly uncovered: List<Flight>,
 }
   claim every trip in @trips { is_round_trip(trip, @rules) and meets_limits(trip, @rules) }
+  claim every trip in @trips { works_a_flight(trip) }
 
   // Every flight has exactly one working crew or is listed as uncovered, and never both.
   claim every flight in @flights {
@@ -33,13 +34,31 @@ spec fn working_crews(trips: [Trip], flight: Flight) -> Int {
   all_legs(trips).count(leg => leg.role == :work and leg.flight == flight)
 }
 
-pub type Flaw = illegal_trip | unknown_flight | two_crews | ride_without_crew
+spec fn works_a_flight(trip: Trip) -> Bool {
+  any duty in trip.duties {
+    any leg in duty.legs { leg.role == :work }
+  }
+}
+
+spec fn is_sound(flights: [Flight], rules: Rules, trips: [Trip]) -> Bool {
+  (every trip in trips { is_round_trip(trip, rules) and meets_limits(trip, rules) })
+    and (every trip in trips { works_a_flight(trip) })
+    and every leg in all_legs(trips) {
+      flights.has(leg.flight) and working_crews(trips, leg.flight) == 1
+    }
+}
+
+pub type Flaw = illegal_trip | only_rides | unknown_flight | two_crews | ride_without_crew
 
 pub fn Plan.of(flights: [Flight], rules: Rules, trips: [Trip]) -> Plan {
   claim if succeeds { result.flights == flights and result.trips == trips }
   claim if succeeds { identical(result.rules, rules) }
 
+  // A plan that keeps the rules is never refused.
+  claim if is_sound(flights, rules, trips) { succeeds }
+
   if not trips.all(trip => legality.is_legal(trip, rules)) { fail Flaw.illegal_trip }
+  if not trips.all(trip => has_work(trip)) { fail Flaw.only_rides }
 
   legs = trips.flat_map(trip => trip.duties.flat_map(duty => duty.legs))
   scheduled = Set.of(flights)
@@ -51,11 +70,23 @@ pub fn Plan.of(flights: [Flight], rules: Rules, trips: [Trip]) -> Plan {
   Plan { flights, rules, trips, uncovered: flights.filter(flight => not worked.has(flight)) }
 }
 
+fn has_work(trip: Trip) -> Bool {
+  claim result == works_a_flight(trip)
+
+  trip.duties.any(duty => duty.legs.any(leg => leg.role == :work))
+}
+
 // Returns the flights that these legs work, or none if one is worked twice.
 fn worked_once(legs: [Leg]) -> Set<Flight>? {
   claim if result is some(found) {
     every flight: Flight {
       legs.count(leg => leg.role == :work and leg.flight == flight) == Int(found.has(flight))
+    }
+  }
+
+  claim if result is none {
+    any twice in legs {
+      legs.count(leg => leg.role == :work and leg.flight == twice.flight) > 1
     }
   }
 

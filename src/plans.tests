@@ -21,6 +21,15 @@ test "a ride doesn't give a flight its crew" {
   expect plan_of([trip([[ride("AMS", "OSL", 480, 60), later]])]) fails :ride_without_crew
 }
 
+test "a trip that only rides is refused, though a duty may" {
+  (ride_out, ride_back) = (Leg { ..out, role: :ride }, Leg { ..back, role: :ride })
+  expect plan_of([trip([[out, back]]), trip([[ride_out, ride_back]])]) fails :only_rides
+
+  morning = work("OSL", "AMS", 1920, 60)
+  trips = [trip([[out, back]]), trip([[ride_out], [morning]])]
+  expect Plan.of(flights + [morning.flight], usual_rules(), trips).uncovered == [later.flight]
+}
+
 test "two crews can't work one flight" {
   expect plan_of([trip([[out, back]]), trip([[out, later]])]) fails :two_crews
 }
