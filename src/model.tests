@@ -11,7 +11,7 @@ import ./samples
 import ./schedule { Airport, Flight }
 import ./trips { Duty, Leg, Role, Trip }
 
-const airports: List<Airport> = ["AMS", "LHR", "OSL"]
+const airports: List<Airport> = ["AMS", "LHR", "OSL", "CPH", "MAD"]
 
 // Times and limits are close to multiples of half an hour, so that trips often just meet a limit or
 // just miss it.
@@ -23,6 +23,7 @@ fn perhaps(edit rng: Rng, limit: Int) -> Int? {
   if rng.chance(0.6) { limit } else { none }
 }
 
+// Unrelated flights among three airports, within 30 hours.
 pub fn random_flights(edit rng: Rng, count: Int) -> List<Flight> {
   var flights = List<Flight>()
   for i in 0..count {
@@ -36,6 +37,41 @@ pub fn random_flights(edit rng: Rng, count: Int) -> List<Flight> {
   flights.sorted_by(flight => flight.departs)
 }
 
+// Flights among five airports, in chains as aircraft fly them, over as much as a week or two.
+pub fn chained_flights(edit rng: Rng, count: Int) -> List<Flight> {
+  offsets = [60, 0, 345, 60, -210]
+  var flights = List<Flight>(), from = 0, departs = minutes(edit rng, 10, 40)
+  for i in 0..count {
+    to = (from + rng.between(1, 4)) % 5
+    flight = samples.flight(airports[from], airports[to], departs, minutes(edit rng, 2, 7))
+    flights.push(Flight {
+      ..flight,
+      number: "F{i}",
+      from_offset: offsets[from],
+      to_offset: offsets[to],
+    })
+
+    from = to
+    departs = flight.arrives + time_on_ground(edit rng)
+    if rng.chance(0.2) {  // The next flight is another aircraft's first.
+      from = rng.below(2)
+      departs = minutes(edit rng, 10, 96)
+    }
+  }
+
+  flights.sorted_by(flight => flight.departs)
+}
+
+// A turn, a night, or more than a day.
+fn time_on_ground(edit rng: Rng) -> Int {
+  match rng.below(10) {
+    0..=5 => minutes(edit rng, 1, 5)
+    6..=8 => minutes(edit rng, 18, 36)
+    else => minutes(edit rng, 48, 100)
+  }
+}
+
+// Rules for trips of a day or so.
 pub fn random_rules(edit rng: Rng) -> Rules {
   night = ShorterDuty {
     reporting_from: time.TimeOfDay.from_ms_since_midnight(rng.between(12, 23) * 3_600_000),
@@ -84,6 +120,52 @@ pub fn random_rules(edit rng: Rng) -> Rules {
   }
 }
 
+// Rules for trips of up to six days, with prices and percents that have decimals.
+pub fn multi_day_rules(edit rng: Rng) -> Rules {
+  var rules = random_rules(edit rng)
+  early = rng.between(0, 23)
+  rules.duty.shorter.push(ShorterDuty {
+    reporting_from: time.TimeOfDay.from_ms_since_midnight(early * 1_800_000),
+    before: time.TimeOfDay.from_ms_since_midnight((early + rng.between(1, 12)) * 1_800_000),
+    max_minutes: minutes(edit rng, 8, 20),
+  })
+
+  rules.duty.max_minutes = minutes(edit rng, 14, 28)
+  rules.duty.max_flying_minutes = perhaps(edit rng, minutes(edit rng, 6, 16))
+  rules.rest = RestRules {
+    min_minutes: minutes(edit rng, 8, 22),
+    max_minutes: perhaps(edit rng, minutes(edit rng, 36, 100)),
+    at_least_previous_duty: rng.chance(0.5),
+  }
+
+  rules.trip = TripRules {
+    max_minutes: minutes(edit rng, 72, 288),
+    max_duties: rng.between(2, 6),
+    max_flying_minutes: perhaps(edit rng, minutes(edit rng, 12, 48)),
+  }
+
+  rules.pay.per_hour = Money.units(rng.below(20_000))
+  rules.pay.ride_percent = Share.units(rng.between(0, 10_000))
+  rules.pay.duty_percent = Share.units(rng.between(0, 6_000))
+  rules.expenses.ride = Money.units(rng.below(30_000))
+  rules
+}
+
+// The ways of drawing an airline. The last two have chained flights.
+pub type Draw = unrelated | ordinary_rules | drawn_rules
+
+pub fn airline(draw: Draw, seed: Int, flight_count: Int) -> (List<Flight>, Rules) {
+  var rng = random.new(seed)
+  rules = match draw {
+    :unrelated => random_rules(edit rng)
+    :ordinary_rules => samples.example_rules()
+    :drawn_rules => multi_day_rules(edit rng)
+  }
+
+  if draw == :unrelated { return (random_flights(edit rng, flight_count), rules) }
+  (chained_flights(edit rng, flight_count), rules)
+}
+
 pub fn legal_trips(flights: [Flight], rules: Rules) -> List<Trip> {
   var found = List<Trip>()
   for flight in flights {
@@ -97,6 +179,7 @@ pub fn legal_trips(flights: [Flight], rules: Rules) -> List<Trip> {
 }
 
 fn grow(trip: Trip, flights: [Flight], rules: Rules, edit found: List<Trip>) {
+  if is_hopeless(trip, rules) { return }
   if legality.is_legal(trip, rules) { found.push(trip) }
 
   last = trip.last().last()
@@ -110,6 +193,16 @@ fn grow(trip: Trip, flights: [Flight], rules: Rules, edit found: List<Trip>) {
       grow(next_duty, flights, rules, edit found)
     }
   }
+}
+
+// Whether a trip has plainly broken a limit already, so that no more legs can mend it.
+fn is_hopeless(trip: Trip, rules: Rules) -> Bool {
+  count = trip.duties.size
+  count > rules.trip.max_duties
+    or trip.minutes_away(rules) > rules.trip.max_minutes
+    or trip.last().minutes(rules) > rules.duty.max_minutes
+    or (count > 1
+      and trip.duties[count - 2].rest_before(trip.last(), rules) < rules.rest.min_minutes)
 }
 
 pub fn flights_of(trip: Trip, role: Role) -> List<Flight> {

@@ -1,7 +1,7 @@
 import random
 import ./model
 import ./pay
-import ./rules { Money }
+import ./rules { Money, TripRules }
 import ./samples { at, flight, usual_rules }
 
 fn total_cost(plan: Plan) -> Money { plan.trips.sum(trip => pay.cost(trip, plan.rules).total()) }
@@ -59,4 +59,28 @@ test "flights at the very same times each get their own crew" {
   flights = legs.flat_map(leg => List.filled_by(5, i => Flight { ..leg, number: "F{i}" }))
   (plan, _) = make_plan(flights, usual_rules())
   expect plan.trips.size == 5 and plan.uncovered.is_empty()
+}
+
+test "a trip may take every duty and minute that the limits allow, and no more" {
+  duties = each(5, 100)
+  flights = List.filled_by(duties, i => {
+    flight(
+      if i == 0 { "AMS" } else { "OSL" },
+      if i == duties - 1 { "AMS" } else { "OSL" },
+      i * 1000,
+      60,
+    )
+  })
+
+  away = (duties - 1) * 1000 + 135
+  for (max_duties, max_minutes, trips) in [
+    (duties, away, 1),
+    (duties - 1, away, 0),
+    (duties, away - 1, 0),
+  ] {
+    var rules = usual_rules()
+    rules.trip = TripRules { max_minutes, max_duties }
+    rules.rest.max_minutes = 1000  // So that no crew can skip a flight.
+    expect make_plan(flights, rules).0.trips.size == trips
+  }
 }

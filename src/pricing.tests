@@ -1,5 +1,5 @@
 import random { Rng }
-import ./model
+import ./model { Draw }
 import ./schedule { Flight }
 import ./trips { Trip }
 
@@ -25,10 +25,10 @@ fn net_cost(trip: Trip, rules: Rules, demands: Map<Flight, Demand>) -> F64? {
 }
 
 test "every bargain is legal and real, and a wide search finds the best" {
-  var rng = random.new(each(0..300))
-  rules = model.random_rules(edit rng)
-  flights = model.random_flights(edit rng, 12)
-  var demands = Map<Flight, Demand>()
+  set_time_limit(120s)
+  seed = each(0..300)
+  (flights, rules) = model.airline(each(Draw.all), seed, 12)
+  var rng = random.stream(seed, 1), demands = Map<Flight, Demand>()
   for flight in flights { demands[flight] = random_demand(edit rng) }
 
   network = Network(flights, rules)

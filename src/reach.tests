@@ -1,5 +1,5 @@
-import random
-import ./model
+import ./model { Draw }
+import ./pay
 import ./samples { at, flight, usual_rules }
 
 fn obstacles(flights: [Flight]) -> List<Obstacle?> {
@@ -23,10 +23,27 @@ test "nobody rides home on a flight that's too long to have a crew" {
     == [:no_way_home, :too_long]
 }
 
+// Two crews can get to Madrid. The one that left base later has had the longer duty, so only the
+// other can rest enough for the flight home.
+test "a crew with less time left isn't dropped if it needs less rest" {
+  flights = [
+    flight("AMS", "LHR", at(0, 700), 60),
+    flight("AMS", "CPH", at(0, 2200), 60),
+    flight("LHR", "OSL", at(0, 2330), 120),
+    flight("CPH", "OSL", at(0, 2345), 120),
+    flight("OSL", "MAD", at(1, 400), 225),
+    flight("MAD", "AMS", at(1, 1900), 120),
+  ]
+
+  expect obstacles(flights) == [none, :no_way_home, none, :no_way_home, none, none]
+}
+
+const seeds = 1500
+const flight_count = 12
+
 test "a flight gets a route just when some trip could work it" {
-  var rng = random.new(each(0..400))
-  rules = model.random_rules(edit rng)
-  flights = model.random_flights(edit rng, 12)
+  set_time_limit(120s)
+  (flights, rules) = model.airline(each(Draw.all), each(0..seeds), flight_count)
   coverable = model.flyable_trips(flights, rules).flat_map(trip => model.flights_of(trip, :work))
 
   network = Network(flights, rules)
@@ -36,4 +53,25 @@ test "a flight gets a route just when some trip could work it" {
     expect legality.is_legal(network.trip(route), rules)
     expect model.flights_of(network.trip(route), :work) == [flights[i]]
   }
+}
+
+// Without this, the test above could go on passing while it tried only short trips.
+test "the drawn airlines have many flights that only a long trip can work" {
+  set_time_limit(120s)
+  var needing_duties = [0; 7], needing_long_layover = 0
+  for seed in 0..seeds {
+    (flights, rules) = model.airline(:drawn_rules, seed, flight_count)
+    trips = model.flyable_trips(flights, rules)
+    for flight in flights {
+      working = trips.filter(trip => model.flights_of(trip, :work).has(flight))
+      fewest = working.map(trip => trip.duties.size).min() else continue
+      needing_duties[fewest] += 1
+      needing_long_layover += Int(
+        working.all(trip => pay.cost(trip, rules).nights >= trip.duties.size)
+      )
+    }
+  }
+
+  expect needing_duties[3] >= 800 and needing_duties[4] >= 100
+  expect needing_long_layover >= 1000
 }

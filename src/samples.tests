@@ -28,6 +28,12 @@ pub fn usual_rules() -> Rules {
   rules.parse(rules_json) catch e { panic("{e}") }
 }
 
+const example_rules_json: Str = embed "../examples/rules.json"
+
+pub fn example_rules() -> Rules {
+  rules.parse(example_rules_json) catch e { panic("{e}") }
+}
+
 // A time on the given day, where 630 is 06:30.
 pub fn at(day: Int, hhmm: Int) -> Int { (day * 24 + hhmm / 100) * 60 + hhmm % 100 }
 
