@@ -107,6 +107,24 @@ fn Network.begin_duty(self, flight: Int, trip_start: Int, duties: Int) -> Clocks
   Clocks { trip_start, duties, duty_start, deadline }
 }
 
+// The search for coverage drops a crew when another is as free. This is why that loses nothing: the
+// freer crew can make any move that the other can, and is still as free after it.
+pub proof fn freer_crew_can_follow(
+  network: Network,
+  freer: Clocks,
+  other: Clocks,
+  inbound: Int,
+  flight: Int,
+) {
+  require 0 <= flight < network.flights.size
+  require freer.are_as_free_as(other), other.duties <= network.rules.trip.max_duties
+  claim if network.can_connect(other, flight) { network.can_connect(freer, flight) }
+  claim if network.lay_over(other, inbound, flight) returns some(rested)
+      and network.lay_over(freer, inbound, flight) returns followed {
+    followed is some(fresher) and fresher.are_as_free_as(rested)
+  }
+}
+
 // A trip as the search holds it.
 pub type Route = List<Step>
 pub data Step { flight: Int, role: Role, begins_duty: Bool }
