@@ -65,6 +65,23 @@ limit that's left out doesn't apply. A trip may meet a limit exactly. Prices are
 Shares of time round up to the minute. A trip's pay and allowance each round to the nearest cent.
 Only cost keeps nights and rides down, so raise their prices to get fewer of them.
 
+## How cheap the plans are
+A plan is usually the cheapest there is, but **it can cost over 20% more, and the command can't
+tell you when.** That happens most where a few flights need a dear trip, and the limits stop one
+crew from working them all. These made-up schedules were compared with their cheapest plans:
+
+| Flights | Rules | Schedules | Not the cheapest | Over 1% dearer | The worst |
+|-|-|-:|-:|-:|-:|
+| 13, unrelated | random | 1,000 | 2 | 1 | 2.6% dearer |
+| 16, in chains as aircraft fly them | the example's | 1,200 | 11 | 5 | 6% |
+| 16, in chains | random | 1,200 | 43 | 11 | 21% |
+| 2,100, as 150 separate groups of chains | the example's, or random | 12 | | 0 | under 1% |
+
+These are samples and not limits. Chains that were drawn another way, outside these tests, missed the
+cheapest in 23 of 600 schedules with ordinary rules, by up to 10%, and by up to 23% with random
+rules. For a large airline whose flights all connect, the cheapest plan isn't known, and so neither
+is the gap.
+
 ## What's proved, and what isn't
 **Checked on every run,** before anything is printed. The check is proved to let through just those
 plans in which:
@@ -85,8 +102,7 @@ plans in which:
 - That the search's plans pass the check. One that didn't would stop the program.
 - That a flight is uncovered only if no legal trip can work it, against a model that tries every
   trip on small random schedules.
-- That plans are cheap. They aren't always the cheapest: 998 of 1,000 small random schedules get the
-  cheapest plan there is, and the worst costs 2.6% more. On large ones the cheapest isn't known.
+- That plans are cheap, as above.
 - Reading the files, the plan's totals, and the printed text. test/audit.py works out each
   printed trip again from the input files.
 

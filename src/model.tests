@@ -62,6 +62,26 @@ pub fn chained_flights(edit rng: Rng, count: Int) -> List<Flight> {
   flights.sorted_by(flight => flight.departs)
 }
 
+// The same among four airports, from aircraft that all start on the same day and keep coming back
+// to their bases. Crews have many more choices here, so the cheapest plan is harder to find.
+pub fn busy_flights(edit rng: Rng, count: Int) -> List<Flight> {
+  var flights = List<Flight>()
+  while flights.size < count {
+    base = rng.below(2)
+    var from = base, departs = minutes(edit rng, 10, 30)
+    legs = min(rng.between(3, 8), count - flights.size)
+    for leg in 1..=legs {
+      to = if leg == legs and from != base { base } else { (from + rng.between(1, 3)) % 4 }
+      flight = samples.flight(airports[from], airports[to], departs, minutes(edit rng, 2, 7))
+      flights.push(Flight { ..flight, number: "F{flights.size}" })
+      from = to
+      departs = flight.arrives + time_on_ground(edit rng)
+    }
+  }
+
+  flights.sorted_by(flight => flight.departs)
+}
+
 // A turn, a night, or more than a day.
 fn time_on_ground(edit rng: Rng) -> Int {
   match rng.below(10) {
@@ -151,19 +171,24 @@ pub fn multi_day_rules(edit rng: Rng) -> Rules {
   rules
 }
 
-// The ways of drawing an airline. The last two have chained flights.
-pub type Draw = unrelated | ordinary_rules | drawn_rules
+// The ways of drawing an airline. Its rules are drawn too, unless they're ordinary ones.
+pub type Draw = unrelated | chained | chained_ordinary | busy | busy_ordinary
 
 pub fn airline(draw: Draw, seed: Int, flight_count: Int) -> (List<Flight>, Rules) {
   var rng = random.new(seed)
   rules = match draw {
     :unrelated => random_rules(edit rng)
-    :ordinary_rules => samples.example_rules()
-    :drawn_rules => multi_day_rules(edit rng)
+    :chained | :busy => multi_day_rules(edit rng)
+    :chained_ordinary | :busy_ordinary => samples.example_rules()
   }
 
-  if draw == :unrelated { return (random_flights(edit rng, flight_count), rules) }
-  (chained_flights(edit rng, flight_count), rules)
+  flights = match draw {
+    :unrelated => random_flights(edit rng, flight_count)
+    :chained | :chained_ordinary => chained_flights(edit rng, flight_count)
+    :busy | :busy_ordinary => busy_flights(edit rng, flight_count)
+  }
+
+  (flights, rules)
 }
 
 pub fn legal_trips(flights: [Flight], rules: Rules) -> List<Trip> {
@@ -222,11 +247,16 @@ pub fn flyable_trips(flights: [Flight], rules: Rules) -> List<Trip> {
 
 // The least that it costs to work every flight that can be worked, found over all sets of flights.
 pub fn least_cost(flights: [Flight], rules: Rules) -> Money {
-  var cheapest = Map.of_pairs([(0, Money(0))])
+  var prices = Map<Int, Money>()  // Of the cheapest trip that works each set.
   for trip in flyable_trips(flights, rules) {
     worked = flights_of(trip, :work)
       .sum(flight => 1 << (flights.find(flight) else panic("it's one of them")))
     price = pay.cost(trip, rules).total()
+    prices[worked] = min(price, prices.get(worked) else price)
+  }
+
+  var cheapest = Map.of_pairs([(0, Money(0))])
+  for worked, price in prices {
     for covered, so_far in copy cheapest {
       if (covered & worked) != 0 { continue }
       edit best = cheapest.get_or_insert(covered | worked, so_far + price)

@@ -1,8 +1,9 @@
 import random
-import ./model
+import ./model { Draw }
 import ./pay
-import ./rules { Money, TripRules }
+import ./rules { Money, Share, TripRules }
 import ./samples { at, flight, usual_rules }
+import ./schedule
 
 fn total_cost(plan: Plan) -> Money { plan.trips.sum(trip => pay.cost(trip, plan.rules).total()) }
 
@@ -14,7 +15,7 @@ table known_excess(seed: Int) -> Money {
   else => 0
 }
 
-test "a small airline gets the cheapest plan there is, with two known exceptions" {
+test "a few unrelated flights get the cheapest plan there is, with two known exceptions" {
   set_time_limit(120s)
   seed = each(0..1000)
   var rng = random.new(seed)
@@ -22,6 +23,83 @@ test "a small airline gets the cheapest plan there is, with two known exceptions
   flights = model.random_flights(edit rng, 13)
   (plan, _) = make_plan(flights, rules)
   expect total_cost(plan) == model.least_cost(flights, rules) + known_excess(seed)
+}
+
+// How much more a plan costs than the cheapest, rounded up to a hundredth of a percent.
+fn excess(cost: Money, least: Money) -> Share {
+  expect cost >= least
+  if cost == least {
+    0
+  } else {
+    Share.units(((cost - least).units * 10_000).ceil_div(least.units))
+  }
+}
+
+// README.md gives the figures of the next three tests. If the search changes them, change it too.
+test "chained flights usually get the cheapest plan, and a few get a much dearer one" {
+  set_time_limit(120s)
+  (draw, dearer, over_one_percent, worst) = each(
+    (Draw.chained_ordinary, 4, 1, Share(1.83)),
+    (Draw.busy_ordinary, 7, 4, Share(6.00)),
+    (Draw.chained, 18, 8, Share(20.57)),
+    (Draw.busy, 25, 3, Share(8.60)),
+  )
+
+  excesses = List.filled_by(600, seed => {
+    (flights, rules) = model.airline(draw, seed, 16)
+    excess(total_cost(make_plan(flights, rules).0), model.least_cost(flights, rules))
+  })
+
+  expect (excesses.count(over => over > 0), excesses.count(over => over > 1), excesses.max())
+    == (dearer, over_one_percent, some(worst))
+}
+
+// A large schedule gets a narrower search. This one's cheapest plan is known, because it's made of
+// small ones that are too far apart for a trip to join.
+test "2,100 flights get a plan within 1% of the cheapest" {
+  set_time_limit(120s)
+  seed = each(0..12)
+  (_, rules) = model.airline(if seed == 0 { :busy_ordinary } else { :busy }, seed, 0)
+  var flights = List<Flight>(), least = Money(0)
+  for part in 0..150 {
+    (few, _) = model.airline(:busy_ordinary, part, 14)
+    least += model.least_cost(few, rules)
+    later = at(50 * part, 0)
+    flights.append(few.map(leg => Flight {
+      ..leg,
+      departs: leg.departs + later,
+      arrives: leg.arrives + later,
+    }))
+  }
+
+  expect excess(total_cost(make_plan(flights, rules).0), least) <= 1
+}
+
+// No crew may work all four. The market splits the shares among trips that clash, and the one
+// that's awarded leaves F1 by itself. In the cheapest plan, one crew waits in DDD between F0 and
+// F3.
+test "four flights can get a plan that costs 21% more than the cheapest" {
+  flights = schedule.parse("""
+    flight,from,to,departs,arrives
+    F0,AAA,DDD,2027-02-27T11:00Z,2027-02-27T13:01Z
+    F1,DDD,BBB,2027-02-27T15:01Z,2027-02-27T19:01+01:00
+    F2,BBB,DDD,2027-02-28T22:01+01:00,2027-03-01T00:01Z
+    F3,DDD,AAA,2027-03-01T00:31Z,2027-03-01T03:31Z
+    """)
+
+  airline = rules.parse(`
+    {"bases": ["AAA", "BBB"],
+     "connection": {"min_minutes": 0, "min_minutes_at": {"AAA": 90}},
+     "duty": {"report_minutes": 0, "release_minutes": 0, "max_minutes": 510, "max_flights": 4},
+     "rest": {"min_minutes": 390},
+     "trip": {"max_minutes": 5341, "max_duties": 3, "max_flying_minutes": 511},
+     "pay": {"per_hour": 24.42, "ride_percent": 39.54, "min_minutes_per_duty": 300,
+             "duty_percent": 38.54},
+     "expenses": {"hotel_night": 434, "ride": 284.96, "hotel_night_at": {"AAA": 398.67}}}
+    `)
+
+  expect model.least_cost(flights, airline) == 2794.32
+  expect total_cost(make_plan(flights, airline).0) == 3388.66
 }
 
 test "a schedule that's too large for the model still gets a plan that passes the checks" {

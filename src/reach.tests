@@ -60,7 +60,7 @@ test "the drawn airlines have many flights that only a long trip can work" {
   set_time_limit(120s)
   var needing_duties = [0; 7], needing_long_layover = 0
   for seed in 0..seeds {
-    (flights, rules) = model.airline(:drawn_rules, seed, flight_count)
+    (flights, rules) = model.airline(:chained, seed, flight_count)
     trips = model.flyable_trips(flights, rules)
     for flight in flights {
       working = trips.filter(trip => model.flights_of(trip, :work).has(flight))
