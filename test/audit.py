@@ -15,6 +15,10 @@ from datetime import datetime, timedelta
 from fractions import Fraction
 from pathlib import Path
 
+import uncoverable
+
+MOST_FLIGHTS_TO_SURVEY = 1000  # Beyond this, finding what can't be covered takes too long.
+
 
 def minutes(start, end):
     return (end - start) // timedelta(minutes=1)
@@ -128,6 +132,23 @@ def audit_trip(number, duties, rules):
     return [heading] + lines + [footing], costs
 
 
+def uncovered_lines(flights, rules):
+    """Returns the line for each flight that can't be covered, by the flight's name."""
+    plain = [
+        uncoverable.Flight(
+            name,
+            flight["from"],
+            flight["to"],
+            int(flight["departs"].timestamp()) // 60,
+            int(flight["arrives"].timestamp()) // 60,
+            flight["departs"].hour * 60 + flight["departs"].minute,
+        )
+        for name, flight in flights.items()
+    ]
+    reasons = uncoverable.obstacles(plain, rules)
+    return {name: f"{cells(flights[name])} {reason}" for name, reason in reasons.items()}
+
+
 def audit(flights_csv, rules_json, output):
     """Returns how many flights are uncovered, and the total cost in cents."""
     rules = json.loads(rules_json, parse_float=Fraction)
@@ -140,11 +161,16 @@ def audit(flights_csv, rules_json, output):
     *blocks, summary = [
         [" ".join(line.split()) for line in block.splitlines()] for block in output.split("\n\n")
     ]
-    uncovered = []
+    listed = []
     if blocks and blocks[-1][0] == "Uncovered flights":
-        uncovered = [line.split()[0] for line in blocks.pop()[1:]]
+        listed = blocks.pop()[1:]
+    uncovered = [line.split()[0] for line in listed]
+    if len(flights) <= MOST_FLIGHTS_TO_SURVEY:
+        expected = uncovered_lines(flights, rules)
+        assert sorted(listed) == sorted(expected.values()), set(listed) ^ set(expected.values())
 
     legs, totals = {"work": [], "ride": []}, [0, 0, 0, 0]
+    openers = [block[2].split()[1] for block in blocks]
     for number, block in enumerate(blocks, 1):
         duties = []
         for word, name, *_ in map(str.split, block):
@@ -159,6 +185,9 @@ def audit(flights_csv, rules_json, output):
 
     assert sorted(legs["work"] + uncovered) == sorted(flights)
     assert set(legs["ride"]) <= set(legs["work"])
+    for names in openers, uncovered:
+        departures = [flights[name]["departs"] for name in names]
+        assert departures == sorted(departures), names
     nights = sum(map(int, re.findall(r"rest, (\d+) hotel night", output)))
     assert summary == [
         f"{len(legs['work']):,} of {noun(len(flights), 'flight')} covered by "
