@@ -1,7 +1,6 @@
 """Reads a printed plan as a scheduler would, and checks each line against the input files.
 
-It follows README.md, and shares nothing with the program. It needs every optional setting to be
-given, and flight numbers to be unique.
+It follows README.md, and shares nothing with the program. It needs flight numbers to be unique.
 """
 import csv
 import io
@@ -18,6 +17,16 @@ from pathlib import Path
 import uncoverable
 
 MOST_FLIGHTS_TO_SURVEY = 1000  # Beyond this, finding what can't be covered takes too long.
+
+# What a setting means if it's left out.
+DEFAULTS = {
+    "connection": {"min_minutes_at": {}, "max_minutes": math.inf},
+    "duty": {"shorter": [], "max_flying_minutes": math.inf, "max_flights": math.inf},
+    "rest": {"max_minutes": math.inf, "at_least_previous_duty": False},
+    "trip": {"max_flying_minutes": math.inf},
+    "pay": {"ride_percent": 100, "min_minutes_per_duty": 0, "duty_percent": 0, "away_percent": 0},
+    "expenses": {"hotel_night_at": {}, "allowance_per_hour": 0},
+}
 
 
 def minutes(start, end):
@@ -152,6 +161,8 @@ def uncovered_lines(flights, rules):
 def audit(flights_csv, rules_json, output):
     """Returns how many flights are uncovered, and the total cost in cents."""
     rules = json.loads(rules_json, parse_float=Fraction)
+    for section, defaults in DEFAULTS.items():
+        rules[section] = defaults | rules[section]
     flights = {row["flight"]: row for row in csv.DictReader(io.StringIO(flights_csv))}
     for flight in flights.values():
         for key in "departs", "arrives":
@@ -200,11 +211,13 @@ def audit(flights_csv, rules_json, output):
     return len(uncovered), sum(totals)
 
 
-def plan_and_audit(flights_csv):
-    """Runs $PROGRAM on a schedule with the example's rules, and returns what `audit` does."""
-    rules = Path(__file__).resolve().parent.parent / "examples" / "rules.json"
+def plan_and_audit(flights_csv, rules_json=None):
+    """Runs $PROGRAM, by default with the example's rules, and returns what `audit` does."""
+    example = Path(__file__).resolve().parent.parent / "examples" / "rules.json"
+    rules_json = rules_json or example.read_text()
     with tempfile.TemporaryDirectory() as folder:
-        flights = Path(folder) / "flights.csv"
+        flights, rules = Path(folder) / "flights.csv", Path(folder) / "rules.json"
         flights.write_text(flights_csv)
+        rules.write_text(rules_json)
         output = subprocess.check_output([os.environ["PROGRAM"], flights, rules], text=True)
-    return audit(flights_csv, rules.read_text(), output)
+    return audit(flights_csv, rules_json, output)
