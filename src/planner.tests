@@ -1,7 +1,7 @@
 import random
 import ./model { Draw }
 import ./pay
-import ./rules { Money, Share, TripRules }
+import ./rules { Expenses, Money, Share, TripRules }
 import ./samples { at, flight, usual_rules }
 import ./schedule
 
@@ -161,4 +161,18 @@ test "a trip may take every duty and minute that the limits allow, and no more" 
     rules.rest.max_minutes = 1000  // So that no crew can skip a flight.
     expect make_plan(flights, rules).0.trips.size == trips
   }
+}
+
+test "no price is so low or so high that a flight is dropped" {
+  (flights, usual) = model.airline(:busy, each(0..5), 16)
+  var rules = usual
+  rules.pay.per_hour = each(Money(0), Money(100_000_000))
+  rules.pay.min_minutes_per_duty = each(0, 100_000)
+  rules.expenses = Expenses {
+    hotel_night: each(Money(0), Money(100_000_000)),
+    ride: each(Money(0), Money(100_000_000)),
+  }
+
+  coverable = model.flyable_trips(flights, rules).flat_map(trip => model.flights_of(trip, :work))
+  expect make_plan(flights, rules).0.uncovered == flights.filter(leg => not coverable.has(leg))
 }

@@ -51,3 +51,24 @@ test "a window holds before 1970, and where local clocks show another date than 
     expect duty.max_minutes_from(first) == limit
   }
 }
+
+test "a limit that's left out doesn't apply, and a ride is paid in full" {
+  bare = parse(`
+    {
+      "bases": ["AMS"],
+      "connection": {"min_minutes": 30},
+      "duty": {"report_minutes": 60, "release_minutes": 15, "max_minutes": 720},
+      "rest": {"min_minutes": 600},
+      "trip": {"max_minutes": 4320, "max_duties": 3},
+      "pay": {"per_hour": 120},
+      "expenses": {"hotel_night": 200, "ride": 80}
+    }
+    `)
+
+  expect bare.connection.max_minutes is none and bare.trip.max_flying_minutes is none
+  expect bare.duty.max_flying_minutes is none and bare.duty.max_flights is none
+  expect bare.rest.max_minutes is none and not bare.rest.at_least_previous_duty
+  expect bare.pay.ride_percent == 100 and bare.pay.min_minutes_per_duty == 0
+  expect bare.pay.duty_percent == 0 and bare.pay.away_percent == 0
+  expect bare.expenses.allowance_per_hour == 0
+}
