@@ -6,6 +6,8 @@
 - **How many seats are there for riding crews, and how many crews at each base?** The spec gives no
   limit, so there is none.
 - **May a flight be dropped because it's dear to cover?** No. Covering comes first, and then cost.
+- **How cheap is "cheap"?** The spec gives no figure, so a plan needn't be the cheapest. README.md
+  says by how much plans have missed it. Promising more would take a search that can undo a choice.
 - **Which limits does the airline have?** The spec names none, so README.md lists a common set. It
   has nothing that spans trips, such as hours in a week, which is the roster's job.
 
@@ -18,12 +20,13 @@
 5. Nobody rides on an uncovered flight, since it has no crew to fly it.
 6. A flight is uncovered only if no legal trip can work it.
 7. A trip's cost follows the pay rules to the cent, and no crew is paid for less than it flies.
+8. Every trip works at least one flight.
 
 ## Other rules
 - A crew never lays over at its own base: resting there ends the trip. It may pass through during a
   duty, and may lay over at another base.
 - The minimum connection time also holds across a layover, and for a crew that stays on its aircraft.
-- Crews ride only on the schedule's own flights, and every trip works at least one flight.
+- Crews ride only on the schedule's own flights.
 - A report time is local by the offset of the duty's first departure, and a release time by that of
   its last arrival, even if the clocks change in between.
 - Trips are printed in order of their first departure, and uncovered flights in order of theirs.

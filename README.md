@@ -97,14 +97,22 @@ plans in which:
   of different duties, and there are at least as many hotel nights as layovers.
 - A trip's pay, allowance, hotels and fares follow the rules above to the cent, and its cost is
   their sum. It's never paid for fewer minutes than it flies, or than its duties' guarantees.
+- One step of the search for coverage: a crew whose clocks are as free as another's can make any
+  connection or layover that the other can.
+
+These proofs begin with the flights and rules once they've been read, and end before the plan is
+turned into text. They don't rule out a crash.
 
 **Only tested:**
 - That the search's plans pass the check. One that didn't would stop the program.
-- That a flight is uncovered only if no legal trip can work it, against a model that tries every
-  trip on small random schedules.
+- That a flight is uncovered only if no legal trip can work it. A model tries every trip on 7,500
+  schedules of 12 flights, where many flights need three or four duties or a layover of over a day.
+  A second search, test/uncoverable.py, confirms each uncovered flight and its reason on 61
+  schedules of up to 950 flights.
 - That plans are cheap, as above.
-- Reading the files, the plan's totals, and the printed text. test/audit.py works out each
-  printed trip again from the input files.
+- That the largest settings don't overflow a cost.
+- Reading the files, the plan's totals, and the printed text. test/audit.py works out each printed
+  trip again from the input files, under the example's rules and 60 random sets.
 
 ## How it works
 src/reach.stet finds which flights can be covered, with a fallback trip for each.
