@@ -66,19 +66,20 @@ Shares of time round up to the minute. A trip's pay and allowance each round to 
 Only cost keeps nights and rides down, so raise their prices to get fewer of them.
 
 ## How cheap the plans are
-A plan is usually the cheapest there is, but **it can cost over 20% more, and the command can't
-tell you when.** That happens most where a few flights need a dear trip, and the limits stop one
-crew from working them all. These made-up schedules were compared with their cheapest plans:
+A small schedule usually gets the cheapest plan there is, but **a plan can cost over 20% more, and
+the command can't tell you when.** The search never takes back a trip that it has chosen, even if
+that leaves a flight that's dear to cover. Four flights can be enough for that. These made-up
+schedules were compared with their cheapest plans:
 
 | Flights | Rules | Schedules | Not the cheapest | Over 1% dearer | The worst |
 |-|-|-:|-:|-:|-:|
 | 13, unrelated | random | 1,000 | 2 | 1 | 2.6% dearer |
 | 16, in chains as aircraft fly them | the example's | 1,200 | 11 | 5 | 6% |
 | 16, in chains | random | 1,200 | 43 | 11 | 21% |
-| 2,100, as 150 separate groups of chains | the example's, or random | 12 | | 0 | under 1% |
+| 2,100, as 150 separate groups of chains | the example's, or random | 12 | not counted | 0 | within 1% |
 
-These are samples and not limits. Chains that were drawn another way, outside these tests, missed the
-cheapest in 23 of 600 schedules with ordinary rules, by up to 10%, and by up to 23% with random
+These are samples and not limits. Chains that were drawn another way, outside these tests, missed
+the cheapest in 23 of 600 schedules with ordinary rules, by up to 10%, and by up to 23% with random
 rules. For a large airline whose flights all connect, the cheapest plan isn't known, and so neither
 is the gap.
 
@@ -108,7 +109,7 @@ turned into text. They don't rule out a crash.
 - That a flight is uncovered only if no legal trip can work it. A model tries every trip on 7,500
   schedules of 12 flights, where many flights need three or four duties or a layover of over a day.
   A second search, test/uncoverable.py, confirms each uncovered flight and its reason on 61
-  schedules of up to 950 flights.
+  schedules of up to 954 flights.
 - That plans are cheap, as above.
 - That the largest settings don't overflow a cost.
 - Reading the files, the plan's totals, and the printed text. test/audit.py works out each printed

@@ -65,7 +65,7 @@ def can_rest(duty, outbound, rules):
 
 
 def survey(base, duties, next_flights, limits):
-    """Returns the flights that this base's crews can reach, and those they can also get home from."""
+    """Returns the flights that this base's crews can reach, and those that they can cover."""
     most = limits["max_duties"]
 
     # By a duty's first flight, and how many duties come before it, or from it on.
