@@ -3,7 +3,7 @@ import ./model { Draw }
 import ./pay
 import ./rules { Expenses, Money, Share, TripRules }
 import ./samples { at, flight, usual_rules }
-import ./schedule
+import ./schedule { Airport }
 
 fn total_cost(plan: Plan) -> Money { plan.trips.sum(trip => pay.cost(trip, plan.rules).total()) }
 
@@ -73,6 +73,24 @@ test "2,100 flights get a plan within 1% of the cheapest" {
   }
 
   expect excess(total_cost(make_plan(flights, rules).0), least) <= 1
+}
+
+test "a hub with 100 spokes costs no more than 100 hubs with one" {
+  set_time_limit(120s)
+  rules = samples.example_rules()
+  flights = List.filled_by(100, i => two_banks_a_day("S{i}")).flat_map(legs => legs)
+  (plan, _) = make_plan(flights.sorted_by(leg => leg.departs), rules)
+  expect total_cost(plan) <= model.least_cost(two_banks_a_day("S0"), rules) * 100
+}
+
+// An aircraft that sleeps at its spoke, and meets all the others in AMS twice a day.
+fn two_banks_a_day(spoke: Airport) -> List<Flight> {
+  [0, 1, 2, 3].flat_map(day => [
+    flight(spoke, "AMS", at(day, 600), 120),
+    flight("AMS", spoke, at(day, 900), 120),
+    flight(spoke, "AMS", at(day, 1400), 120),
+    flight("AMS", spoke, at(day, 1700), 120),
+  ])
 }
 
 // No crew may work all four. The market splits the shares among trips that clash, and the one
