@@ -82,6 +82,29 @@ pub fn busy_flights(edit rng: Rng, count: Int) -> List<Flight> {
   flights.sorted_by(flight => flight.departs)
 }
 
+// The flights of each aircraft that shuttles between a hub and its own spoke. They all meet at the
+// hub twice a day for three days, and land and leave within `spread` minutes of one another.
+pub fn banked_fleet(edit rng: Rng, hub: Airport, aircraft: Int, spread: Int) -> List<List<Flight>> {
+  var fleet = List<List<Flight>>()
+  for i in 0..aircraft {
+    spoke: Airport = "S{i}"
+    length = 120 + rng.between(-spread, spread)
+    var flights = List<Flight>()
+    for bank in [8 * 60, 16 * 60] {
+      lands = bank - rng.between(0, spread)
+      leaves = bank + 60 + rng.between(0, spread)
+      for day in 0..3 {
+        flights.push(samples.flight(spoke, hub, samples.at(day, 0) + lands - length, length))
+        flights.push(samples.flight(hub, spoke, samples.at(day, 0) + leaves, length))
+      }
+    }
+
+    fleet.push(flights.sorted_by(flight => flight.departs))
+  }
+
+  fleet
+}
+
 // A turn, a night, or more than a day.
 fn time_on_ground(edit rng: Rng) -> Int {
   match rng.below(10) {

@@ -75,6 +75,24 @@ test "2,100 flights get a plan within 1% of the cheapest" {
   expect excess(total_cost(make_plan(flights, rules).0), least) <= 1
 }
 
+// Crews could keep to their own aircraft, so the chance to change at a hub should cost nothing.
+test "aircraft that meet at a hub cost at most 1% more than if their crews kept apart" {
+  set_time_limit(120s)
+  seed = each(0..9)
+  var rng = random.new(seed)
+  rules = if seed < 3 { samples.example_rules() } else { model.multi_day_rules(edit rng) }
+  var flights = List<Flight>(), apart = Money(0)
+  for own in model.banked_fleet(edit rng, "AMS", aircraft: 100, spread: seed % 3 * 15) {
+    apart += model.least_cost(own, rules)
+    coverable = model.flyable_trips(own, rules).flat_map(trip => model.flights_of(trip, :work))
+    flights.extend(own.filter(leg => coverable.has(leg)))
+  }
+
+  (plan, _) = make_plan(flights.sorted_by(leg => leg.departs), rules)
+  expect plan.uncovered.is_empty()
+  expect total_cost(plan).units * 100 <= apart.units * 101
+}
+
 test "a hub with 100 spokes costs no more than 100 hubs with one" {
   set_time_limit(120s)
   rules = samples.example_rules()
