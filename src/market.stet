@@ -78,14 +78,20 @@ pub fn Market.add(edit self, network: Network, routes: [Route]) {
   for route in routes { @candidates.push(Candidate(network, route)) }
 }
 
-// Moves the shares and worths toward their balance. Small steps keep the worths from swinging while
-// good candidates are still missing.
-pub fn Market.settle(edit self) {
-  open = @open_count()
-  if open == 0 { return }
+// How far a flight's worth falls when it gets one more crew. Small steps keep the worths from
+// swinging while good candidates are still missing.
+pub fn Market.step(self) -> F64 {
+  require @open_count() > 0
 
   total_worth = @lots.sum(lot => if lot.status == :open { lot.worth.abs() } else { 0.0 })
-  step = max(step_per_worth * total_worth / F64(open), @least_step)
+  max(step_per_worth * total_worth / F64(@open_count()), @least_step)
+}
+
+// Moves the shares and worths toward their balance.
+pub fn Market.settle(edit self) {
+  if @open_count() == 0 { return }
+
+  step = @step()
   for _ in 0..passes {
     for edit lot in @lots {
       if lot.status == :open { lot.worth += step * (1.0 - lot.cover) }

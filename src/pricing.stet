@@ -21,7 +21,7 @@ data Crew {
   duty_riding: Int = 0,
   trip_flying: Int = 0,
   earned: Int = 0,      // The minutes of pay for its earlier duties.
-  spent: F64 = 0.0,     // Hotels and fares, less the worth of the flights that it has worked.
+  spent: F64 = 0.0,     // Hotels, fares and tolls, less the worth of the flights it has worked.
   net_cost: F64 = 0.0,  // The same, with the pay and allowance that are due if it ends here.
 }
 
@@ -94,7 +94,17 @@ const least_saving = 1.0
 type Sweep { beam: Beam, trail: Trail<Crew> = Trail.new(), sleepers: List<List<Int>> = [] }
 
 // A greater `width` is slower, and misses fewer.
-pub fn Pricer.bargains(self, network: Network, demands: [Demand], width: Int) -> List<Route> {
+//
+// Each time that a partial trip goes on to work a flight, it costs later flights `toll` more.
+// Without that, all the departures from a hub take the same best crew, and of all those bargains
+// only one can be used.
+pub fn Pricer.bargains(
+  self,
+  network: Network,
+  demands: [Demand],
+  width: Int,
+  toll: F64,
+) -> List<Route> {
   var sweep = Sweep { beam: Beam { width } }, found = List<Route>()
   for flight, demand in demands {
     if demand is not :grounded {
@@ -103,6 +113,12 @@ pub fn Pricer.bargains(self, network: Network, demands: [Demand], width: Int) ->
 
     kept = sweep.beam.drain()
     sweep.trail.add_flight(kept)
+    for partial in kept {
+      if partial.step.role == :work and partial.parent is some(parent) {
+        sweep.trail.state(parent).spent += toll
+      }
+    }
+
     start = sweep.trail.start(flight)
     if network.flights[flight].to != @base {
       sweep.sleepers.push(best_of_each_duty(kept, start, width))

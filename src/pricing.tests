@@ -34,8 +34,8 @@ test "every bargain is legal and real, and a wide search finds the best" {
   network = Network(flights, rules)
   var best_found = 0.0
   for base in rules.bases {
-    for width in [1, 10_000] {
-      for route in Pricer(network, base).bargains(network, demands.values(), width) {
+    for (width, toll) in [(1, 0.0), (1, 5_000.0), (10_000, 0.0)] {
+      for route in Pricer(network, base).bargains(network, demands.values(), width, toll) {
         trip = network.trip(route)
         expect trip.base == base and legality.is_legal(trip, rules)
         net = net_cost(trip, rules, demands) else panic("the trip uses a flight that it mustn't")

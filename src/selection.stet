@@ -11,9 +11,10 @@ import ./pricing { Pricer }
 const opening_rounds = 50
 const rounds_per_award = 2
 const awards_to_clear = 25  // Each award takes about one in this many of the open flights.
+const widest = 16
 
 // A small schedule can afford a wide search.
-fn search_width(flight_count: Int) -> Int { (4_000 / max(flight_count, 1)).clamp(1, 16) }
+fn search_width(flight_count: Int) -> Int { (4_000 / max(flight_count, 1)).clamp(1, widest) }
 
 // Each reserve is a legal route that works one flight. Returns routes that work each of those
 // flights once, and ride no others.
@@ -21,9 +22,9 @@ pub fn select(network: Network, reserves: [Route]) -> List<Route> {
   pricers = network.rules.bases.map(base => Pricer(network, base))
   var market = Market(network, reserves), chosen = List<Route>(), rounds = opening_rounds
   while market.open_count() > 0 {
-    for _ in 0..rounds {
+    for round in 0..rounds {
       market.settle()
-      market.add(network, bargains(network, pricers, market))
+      market.add(network, bargains(network, pricers, market, round))
     }
 
     market.settle()
@@ -34,10 +35,14 @@ pub fn select(network: Network, reserves: [Route]) -> List<Route> {
   chosen
 }
 
-fn bargains(network: Network, pricers: [Pricer], market: Market) -> List<Route> {
+fn bargains(network: Network, pricers: [Pricer], market: Market, round: Int) -> List<Route> {
   demands = market.demands()
   width = search_width(network.flights.size)
+
+  // A toll finds bargains that fit together, which the widest search does by itself. It also hides
+  // the slightest ones, so every other round has none.
+  toll = if width < widest and round % 2 == 0 { market.step() } else { 0.0 }
   parallel
-    .map(pricers, pricer => pricer.bargains(network, demands, width))
+    .map(pricers, pricer => pricer.bargains(network, demands, width, toll))
     .flat_map(routes => routes)
 }

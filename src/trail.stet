@@ -18,6 +18,8 @@ pub fn Trail.add_flight<State: Plain>(edit self, partials: [Partial<State>]) {
 pub fn Trail.start(self, flight: Int) -> Int { @starts[flight] }
 pub fn Trail.end(self, flight: Int) -> Int { @starts[flight + 1] }
 
+pub fn Trail.state(self, at: Int) -> edit State { @partials[at].state }
+
 pub fn Trail.route(self, last: Int) -> Route {
   var route = Route(), next: Int? = last
   while next is some(at) {
