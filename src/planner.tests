@@ -173,6 +173,22 @@ test "crews ride or stay the night, whichever is cheaper" {
   }
 }
 
+// The crew for the last flight home can wait for it in OSL, or go to LHR and back for the same pay.
+test "a crew doesn't ride out and back for nothing, even if rides are free" {
+  flights = [
+    flight("AMS", "OSL", at(0, 800), 60),
+    flight("OSL", "LHR", at(0, 930), 60),
+    flight("LHR", "OSL", at(0, 1115), 60),
+    flight("OSL", "AMS", at(0, 1245), 60),
+    flight("OSL", "AMS", at(0, 1300), 60),
+  ]
+
+  var rules = usual_rules()
+  (rules.expenses.ride, rules.pay.ride_percent) = (0, 0)
+  rides = make_plan(flights, rules).0.trips.flat_map(trip => model.flights_of(trip, :ride))
+  expect rides == [flights[0]]
+}
+
 test "flights at the very same times each get their own crew" {
   legs = [flight("AMS", "OSL", at(0, 800), 60), flight("OSL", "AMS", at(0, 1000), 60)]
   flights = legs.flat_map(leg => List.filled_by(5, i => Flight { ..leg, number: "F{i}" }))
