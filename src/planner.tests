@@ -189,6 +189,27 @@ test "a crew doesn't ride out and back for nothing, even if rides are free" {
   expect rides == [flights[0]]
 }
 
+test "no trip could work its flights for the same money or less with only some of its rides" {
+  set_time_limit(120s)
+  (flight_count, seeds) = each((16, 200), (60, 5))
+  (flights, drawn) = model.airline(each(Draw.all), each(0..seeds), flight_count)
+  var rules = drawn
+  free = each(0, 1, 2)  // Nothing, rides, or all but hotels.
+  if free >= 1 { (rules.expenses.ride, rules.pay.ride_percent) = (0, 0) }
+  if free == 2 {
+    (rules.pay.per_hour, rules.expenses.allowance_per_hour) = (0, 0)
+  }
+
+  for trip in make_plan(flights, rules).0.trips {
+    own = trip.duties.flat_map(duty => duty.legs).map(leg => leg.flight)
+    for other in model.legal_trips(own, rules) {
+      if model.flights_of(other, :work) != model.flights_of(trip, :work) { continue }
+      expect other.leg_count(:ride) == trip.leg_count(:ride)
+        or pay.cost(other, rules).total() > pay.cost(trip, rules).total()
+    }
+  }
+}
+
 test "flights at the very same times each get their own crew" {
   legs = [flight("AMS", "OSL", at(0, 800), 60), flight("OSL", "AMS", at(0, 1000), 60)]
   flights = legs.flat_map(leg => List.filled_by(5, i => Flight { ..leg, number: "F{i}" }))
