@@ -3,7 +3,7 @@
 // This is the linear relaxation of choosing trips: each gets a share from 0 up, and the shares that
 // work a flight have to add up to 1. It's solved roughly, by coordinate descent on the augmented
 // Lagrangian, and a flight's worth is its multiplier. Amounts are floats, in cents.
-import ./network { Network, Route, Step }
+import ./network { Network, Route, Step, worked }
 import ./pay
 import ./pricing { Demand }
 
@@ -17,8 +17,7 @@ data Candidate {
 
 fn Candidate.new(network: Network, take route: Route) -> Candidate {
   cost = F64(pay.cost(network.trip(route), network.rules).total().units)
-  worked = route.filter(step => step.role == :work).map(step => step.flight)
-  Candidate { route, worked, cost }
+  Candidate { worked: worked(route), route, cost }
 }
 
 fn Candidate.net_cost(self, lots: [Lot]) -> F64 {

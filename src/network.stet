@@ -129,6 +129,11 @@ pub proof fn freer_crew_can_follow(
 pub type Route = List<Step>
 pub data Step { flight: Int, role: Role, begins_duty: Bool }
 
+// The flights that a route works.
+pub fn worked(route: [Step]) -> List<Int> {
+  route.filter(step => step.role == :work).map(step => step.flight)
+}
+
 pub fn Network.trip(self, route: [Step]) -> Trip {
   var duties = List<Duty>()
   for step in route {

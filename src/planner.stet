@@ -1,4 +1,5 @@
 // Turns a schedule into a checked plan.
+import ./detours
 import ./network { Network, Route }
 import ./plans { Plan }
 import ./reach { Obstacle }
@@ -19,7 +20,8 @@ pub fn make_plan(flights: [Flight], rules: Rules) -> (Plan, Map<Flight, Obstacle
     }
   }
 
-  var trips = selection.select(network, reserves).map(route => network.trip(route))
+  routes = selection.select(network, reserves).map(route => detours.remove(network, route))
+  var trips = routes.map(route => network.trip(route))
   trips.sort_by(trip => (trip.first().first().departs, trip.base[..]))
   plan = Plan.of(flights, rules, trips) catch flaw { panic("the search made a bad plan: {flaw}") }
   if plan.uncovered != obstacles.keys() { panic("a flight that had a route was left uncovered") }
