@@ -44,3 +44,9 @@ test "a bad row is refused with its line" {
     == "to: must be a code of capital letters and digits, on line 2"
   expect refusal(header + "A1,AMS\n").contains("line 2")
 }
+
+test "two other columns may have the same name, but two that are needed may not" {
+  row = good_row.replace("\n", ",3,5\n")
+  expect refusal(header.replace("\n", ",terminal,terminal\n") + row) == "accepted"
+  expect refusal(header.replace("\n", ",terminal, From\n") + row) != "accepted"
+}
