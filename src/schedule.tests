@@ -1,3 +1,5 @@
+import csv
+
 const header = "flight,from,to,departs,arrives\n"
 const good_row = "A1,AMS,LHR,2027-03-01T07:00+01:00,2027-03-01T07:20Z\n"
 
@@ -49,4 +51,28 @@ test "two other columns may have the same name, but two that are needed may not"
   row = good_row.replace("\n", ",3,5\n")
   expect refusal(header.replace("\n", ",terminal,terminal\n") + row) == "accepted"
   expect refusal(header.replace("\n", ",terminal, From\n") + row) != "accepted"
+}
+
+type OtherName = blank | gate | gate_in_capitals | almost_needed
+
+table heading(name: OtherName) -> Str {
+  :blank            => ""
+  :gate             => "gate"
+  :gate_in_capitals => " GATE"
+  :almost_needed    => "flights"
+}
+
+test "other columns change nothing, whatever they're called and hold, and wherever they are" (
+  others: List<(OtherName, Text, u8)>,
+) {
+  var rows = csv.rows(header + good_row, ',')
+  for (name, cell, place) in others {
+    at = Int(place) % (rows[0].size + 1)
+    rows[0].insert(at, heading(name))
+    rows[1].insert(at, cell)
+  }
+
+  var writer = csv.Writer.for_programs(',')
+  for row in rows { writer.write_row(row) }
+  expect parse(writer.take_text()) == parse(header + good_row)
 }
