@@ -23,11 +23,8 @@ pub fn Flight.minutes(self) -> Int { @arrives - @departs }
 
 pub data BadSchedule { message: Text }
 
-data Row { flight: Text, from: Airport, to: Airport, departs: Text, arrives: Text }
-
-Row is csv.Csv
-
-const columns = ["flight", "from", "to", "departs", "arrives"]
+// Where each column is.
+data Columns { flight: Int, from: Int, to: Int, departs: Int, arrives: Int }
 
 // Returns the flights in order of departure, whatever the order of the rows.
 pub fn parse(text: Str) -> List<Flight> {
@@ -35,7 +32,6 @@ pub fn parse(text: Str) -> List<Flight> {
     fail match e {
       BadSchedule(problem) => problem
       csv.ParseError(problem) => BadSchedule { message: "{problem}" }
-      csv.RecordError(problem) => BadSchedule { message: "{problem}" }
     }
   }
 
@@ -43,16 +39,30 @@ pub fn parse(text: Str) -> List<Flight> {
   flights
 }
 
+// The header is read here because csv.named_reader refuses any repeated name, even an unused one.
 fn read_rows(text: Str) -> List<Flight> {
-  var reader = csv.named_reader(text, ',')
-  reader.rename_columns(name => name.trim().lower_ascii())
-  for column in columns {
-    if not reader.names.has(column) { fail bad_line(1, "there's no column named {column}") }
+  var reader = csv.reader(text, ',')
+  names: List<Text> = if reader.next() {
+    reader.row.map(name => name.trim().lower_ascii())
+  } else {
+    []
+  }
+
+  columns = Columns {
+    flight: find_column(names, "flight", reader.line),
+    from: find_column(names, "from", reader.line),
+    to: find_column(names, "to", reader.line),
+    departs: find_column(names, "departs", reader.line),
+    arrives: find_column(names, "arrives", reader.line),
   }
 
   var flights = List<Flight>(), first_lines = Map<(Text, Text, Int), Int>()
   while reader.next() {
-    flight = reader.decode<Row>(csv.RecordOptions { trim_cells: true }).to_flight(reader.line)
+    if reader.row.size != names.size {
+      fail bad_line(reader.line, "the row has a different number of cells than the header")
+    }
+
+    flight = read_flight(reader.row, columns, reader.line)
     first_line =
       first_lines.get_or_insert((flight.number, flight.from, flight.departs), reader.line)
     if first_line != reader.line {
@@ -65,15 +75,30 @@ fn read_rows(text: Str) -> List<Flight> {
   flights
 }
 
-fn Row.to_flight(self, line: Int) -> Flight {
-  if @flight.is_empty() { fail bad_line(line, "the flight has no number") }
-  (departs, from_offset) = clock.parse(@departs) else fail bad_time(line, "departs")
-  (arrives, to_offset) = clock.parse(@arrives) else fail bad_time(line, "arrives")
+fn find_column(names: [Text], name: Str, line: Int) -> Int {
+  if names.count(other => other == name) > 1 { fail bad_line(line, "two columns are named {name}") }
+  names.find_where(other => other == name)
+    else fail bad_line(line, "there's no column named {name}")
+}
+
+fn read_flight(cells: [Text], columns: Columns, line: Int) -> Flight {
+  number = cells[columns.flight].trim()
+  if number.is_empty() { fail bad_line(line, "the flight has no number") }
+  from = Airport.of(cells[columns.from].trim()) else fail bad_airport(line, "from")
+  to = Airport.of(cells[columns.to].trim()) else fail bad_airport(line, "to")
+  (departs, from_offset) =
+    clock.parse(cells[columns.departs].trim()) else fail bad_time(line, "departs")
+  (arrives, to_offset) =
+    clock.parse(cells[columns.arrives].trim()) else fail bad_time(line, "arrives")
   if arrives <= departs {
     fail bad_line(line, "the flight has to arrive after it departs")
   }
 
-  Flight { number: @flight, from: @from, to: @to, departs, arrives, from_offset, to_offset }
+  Flight { number, from, to, departs, arrives, from_offset, to_offset }
+}
+
+fn bad_airport(line: Int, column: Str) -> BadSchedule {
+  bad_line(line, "{column} must be a code of capital letters and digits")
 }
 
 fn bad_time(line: Int, column: Str) -> BadSchedule {

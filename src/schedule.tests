@@ -24,6 +24,10 @@ test "rows and columns may come in any order, among other columns" {
   expect flights.map(flight => "{flight.number} {flight.from}") == ["A1 AMS", "A2 LHR"]
 }
 
+test "a spreadsheet's byte-order mark and line endings are allowed" {
+  expect parse("\u{feff}{(header + good_row).replace("\n", "\r\n")}") == parse(header + good_row)
+}
+
 test "a schedule may have no flights, but it needs its header" {
   expect parse(header).is_empty()
   expect refusal("") == "line 1: there's no column named flight"
@@ -43,14 +47,18 @@ test "a bad row is refused with its line" {
   expect refusal(header + good_row.replace("07:20Z", "07:20"))
     == "line 2: arrives must be a time with its offset from UTC, as in 2027-03-01T06:30+01:00"
   expect refusal(header + good_row.replace("LHR", "lhr"))
-    == "to: must be a code of capital letters and digits, on line 2"
-  expect refusal(header + "A1,AMS\n").contains("line 2")
+    == "line 2: to must be a code of capital letters and digits"
+  for row in ["A1,AMS\n", good_row.replace("\n", ",\n")] {
+    expect refusal(header + row)
+      == "line 2: the row has a different number of cells than the header"
+  }
 }
 
 test "two other columns may have the same name, but two that are needed may not" {
   row = good_row.replace("\n", ",3,5\n")
   expect refusal(header.replace("\n", ",terminal,terminal\n") + row) == "accepted"
-  expect refusal(header.replace("\n", ",terminal, From\n") + row) != "accepted"
+  expect refusal(header.replace("\n", ",terminal, From\n") + row)
+    == "line 1: two columns are named from"
 }
 
 type OtherName = blank | gate | gate_in_capitals | almost_needed
