@@ -116,10 +116,10 @@ fn two_banks_a_day(spoke: Airport) -> List<Flight> {
   ])
 }
 
-// No crew may work all four. The market splits the shares among trips that clash, and the one
-// that's awarded leaves F1 by itself. In the cheapest plan, one crew waits in DDD between F0 and
+// No crew may work all four. The market splits the shares among trips that clash, and the one with
+// the largest would leave F1 by itself. In the cheapest plan, one crew waits in DDD between F0 and
 // F3.
-test "four flights can get a plan that costs 21% more than the cheapest" {
+test "four flights get the cheapest plan, though it doesn't have the likeliest trip" {
   flights = schedule.parse("""
     flight,from,to,departs,arrives
     F0,AAA,DDD,2027-02-27T11:00Z,2027-02-27T13:01Z
@@ -140,7 +140,7 @@ test "four flights can get a plan that costs 21% more than the cheapest" {
     `)
 
   expect model.least_cost(flights, airline) == 2794.32
-  expect total_cost(make_plan(flights, airline).0) == 3388.66
+  expect total_cost(make_plan(flights, airline).0) == 2794.32
 }
 
 test "a schedule that's too large for the model still gets a plan that passes the checks" {
