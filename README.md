@@ -66,22 +66,21 @@ Shares of time round up to the minute. A trip's pay and allowance each round to 
 Only cost keeps nights and rides down, so raise their prices to get fewer of them.
 
 ## How cheap the plans are
-A small schedule usually gets the cheapest plan there is, but **a plan can cost over 20% more, and
-the command can't tell you when.** The search never takes back a trip that it has chosen, even if
-that leaves a flight that's dear to cover. Four flights can be enough for that. These made-up
-schedules were compared with their cheapest plans:
+A small schedule nearly always gets the cheapest plan there is, but **a plan can cost 20% more, and
+the command can't tell you when.** These made-up schedules were compared with their cheapest plans:
 
 | Flights | Rules | Schedules | Not the cheapest | Over 1% dearer | The worst |
 |-|-|-:|-:|-:|-:|
-| 13, unrelated | random | 1,000 | 2 | 1 | 2.6% dearer |
-| 16, in chains as aircraft fly them | the example's | 1,200 | 11 | 5 | 6% |
-| 16, in chains | random | 1,200 | 43 | 11 | 21% |
+| 13, unrelated | random | 1,000 | 1 | 0 | 0.6% dearer |
+| 16, in chains as aircraft fly them | the example's | 1,200 | 2 | 0 | 0.01% |
+| 16, in chains | random | 1,200 | 6 | 1 | 20% |
 | 2,100, as 150 separate groups of chains | the example's, or random | 12 | not counted | 0 | within 1% |
 
-These are samples and not limits. Chains that were drawn another way, outside these tests, missed
-the cheapest in 23 of 600 schedules with ordinary rules, by up to 10%, and by up to 23% with random
-rules. For a large airline whose flights all connect, the cheapest plan isn't known, and so neither
-is the gap.
+These are samples and not limits. The search is narrower for a larger schedule, and above 500
+flights it never tries a second choice of trip. For a large airline whose flights all connect, the
+cheapest plan isn't known, and so neither is the gap. Nine fleets of 100 aircraft that meet at a hub
+were compared with the cheapest plans that keep each crew on one aircraft. Eight cost at most 1%
+more than that, and one cost 6.5% more.
 
 ## What's proved, and what isn't
 **Checked on every run,** before anything is printed. The check is proved to let through just those

@@ -3,7 +3,6 @@
 import ./network { Network, Route, Step, worked }
 import ./pay
 import ./pricing { Demand, Pricer }
-import ./rules { Money }
 
 // A route has few flights, so the search among them can be wide.
 const width = 16
@@ -24,13 +23,9 @@ pub fn remove(network: Network, route: [Step]) -> Route {
     for bargain in Pricer(own, base).bargains(own, demands, width, toll: 0.0) {
       other = bargain.map(step => Step { ..step, flight: route[step.flight].flight })
       if worked(other) != worked(route) { continue }
-      if (cost(network, other), other.size) < (cost(network, best), best.size) { best = other }
+      if (network.cost(other), other.size) < (network.cost(best), best.size) { best = other }
     }
   }
 
   best
-}
-
-fn cost(network: Network, route: [Step]) -> Money {
-  pay.cost(network.trip(route), network.rules).total()
 }

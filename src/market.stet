@@ -4,7 +4,6 @@
 // work a flight have to add up to 1. It's solved roughly, by coordinate descent on the augmented
 // Lagrangian, and a flight's worth is its multiplier. Amounts are floats, in cents.
 import ./network { Network, Route, Step, worked }
-import ./pay
 import ./pricing { Demand }
 
 data Candidate {
@@ -16,7 +15,7 @@ data Candidate {
 }
 
 fn Candidate.new(network: Network, take route: Route) -> Candidate {
-  cost = F64(pay.cost(network.trip(route), network.rules).total().units)
+  cost = F64(network.cost(route).units)
   Candidate { worked: worked(route), route, cost }
 }
 
@@ -38,6 +37,8 @@ const sweeps_per_pass = 2
 const step_per_worth = 0.05
 const least_step_per_reserve_cost = 0.001
 const candidates_per_flight = 6
+const sure_share = 0.9
+const least_share = 0.01
 
 // Each reserve is a route that works one flight. A flight with no reserve is grounded. Reserves are
 // never thrown out, so an open flight always has a candidate.
@@ -125,12 +126,18 @@ fn Lot.add_cover(edit self, change: F64, step: F64) {
   @worth -= step * change
 }
 
-// Takes the candidates with the largest shares, until they work at least `count` flights or no more
-// fit. No flight is ever worked by two of the routes that this returns.
-pub fn Market.award(edit self, network: Network, count: Int) -> List<Route> {
+// How many candidates have a share, or 0 if one is sure, since it has about a whole share.
+pub fn Market.rival_count(self) -> Int {
+  if @candidates.any(candidate => candidate.share >= sure_share) { return 0 }
+  @candidates.count(candidate => candidate.share >= least_share)
+}
+
+// Takes the candidates with the largest shares but the first `skip`, until they work at least
+// `count` flights or no more fit. No flight is ever worked by two of the routes that this returns.
+pub fn Market.award(edit self, network: Network, count: Int, skip: Int = 0) -> List<Route> {
   @candidates.sort_by(candidate => -candidate.share)
   var awarded = List<Route>(), crewed = 0
-  for candidate in @candidates {
+  for candidate in @candidates[skip..] {
     if crewed >= count { break }
     if candidate.worked.any(flight => @lots[flight].status != :open) { continue }
     for flight in candidate.worked { @lots[flight].status = :crewed }

@@ -1,6 +1,7 @@
 // Which flights can follow which, and the clocks that a crew carries from one to the next. A flight
 // is known here by its position in the schedule.
-import ./rules { Rules }
+import ./pay
+import ./rules { Money, Rules }
 import ./schedule { Flight }
 import ./trips { Duty, Leg, Role, Trip }
 
@@ -147,3 +148,5 @@ pub fn Network.trip(self, route: [Step]) -> Trip {
 
   Trip { base: @flights[route[0].flight].from, duties }
 }
+
+pub fn Network.cost(self, route: [Step]) -> Money { pay.cost(@trip(route), @rules).total() }

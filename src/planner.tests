@@ -7,15 +7,13 @@ import ./schedule { Airport }
 
 fn total_cost(plan: Plan) -> Money { plan.trips.sum(trip => pay.cost(trip, plan.rules).total()) }
 
-// The search doesn't promise the cheapest plan. In these two cases the market gives half a share
-// each to three trips that clash, and the one that's awarded leads to a dearer plan.
+// The search doesn't promise the cheapest plan, and in this case it misses.
 table known_excess(seed: Int) -> Money {
   102  => 34.83
-  666  => 130.41
   else => 0
 }
 
-test "a few unrelated flights get the cheapest plan there is, with two known exceptions" {
+test "a few unrelated flights get the cheapest plan there is, with one known exception" {
   set_time_limit(120s)
   seed = each(0..1000)
   var rng = random.new(seed)
@@ -36,13 +34,14 @@ fn excess(cost: Money, least: Money) -> Share {
 }
 
 // README.md gives the figures of the next three tests. If the search changes them, change it too.
-test "chained flights usually get the cheapest plan, and a few get a much dearer one" {
+// In the worst case here, the market is sure of a trip that the cheapest plan doesn't have.
+test "chained flights nearly always get the cheapest plan, and one gets a much dearer one" {
   set_time_limit(120s)
   (draw, dearer, over_one_percent, worst) = each(
-    (Draw.chained_ordinary, 4, 1, Share(1.83)),
-    (Draw.busy_ordinary, 7, 4, Share(6.00)),
-    (Draw.chained, 18, 8, Share(20.57)),
-    (Draw.busy, 25, 3, Share(8.60)),
+    (Draw.chained_ordinary, 0, 0, Share(0)),
+    (Draw.busy_ordinary, 2, 0, Share(0.01)),
+    (Draw.chained, 2, 1, Share(20.47)),
+    (Draw.busy, 4, 0, Share(0.87)),
   )
 
   excesses = List.filled_by(600, seed => {

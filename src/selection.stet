@@ -13,14 +13,28 @@ const rounds_per_award = 2
 const awards_to_clear = 25  // Each award takes about one in this many of the open flights.
 const widest = 16
 
-// A small schedule can afford a wide search.
+// A small schedule can afford a wide search, and several tries.
 fn search_width(flight_count: Int) -> Int { (4_000 / max(flight_count, 1)).clamp(1, widest) }
+fn search_tries(flight_count: Int) -> Int { (1_000 / max(flight_count, 1)).clamp(1, 16) }
 
 // Each reserve is a legal route that works one flight. Returns routes that work each of those
 // flights once, and ride no others.
 pub fn select(network: Network, reserves: [Route]) -> List<Route> {
   pricers = network.rules.bases.map(base => Pricer(network, base))
-  var market = Market(network, reserves), chosen = List<Route>(), rounds = opening_rounds
+  tries = search_tries(network.flights.size)
+  dive(network, pricers, Market(network, reserves), opening_rounds, tries)
+}
+
+// Awards trips until no flight is open. An award is never taken back, so the first time that no
+// trip is sure, this follows up to `tries` of the rivals to the end, and keeps the cheapest ending.
+fn dive(
+  network: Network,
+  pricers: [Pricer],
+  take start: Market,
+  first_rounds: Int,
+  tries: Int,
+) -> List<Route> {
+  var market = start, chosen = List<Route>(), rounds = first_rounds
   while market.open_count() > 0 {
     for round in 0..rounds {
       market.settle()
@@ -28,7 +42,20 @@ pub fn select(network: Network, reserves: [Route]) -> List<Route> {
     }
 
     market.settle()
-    chosen.append(market.award(network, market.open_count().ceil_div(awards_to_clear)))
+    count = market.open_count().ceil_div(awards_to_clear)
+    rivals = min(tries, market.rival_count())
+    if rivals > 1 {
+      endings = List.filled_by(rivals, skip => {
+        var rest = copy market
+        awarded = rest.award(network, count, skip)
+        awarded + dive(network, pricers, rest, rounds_per_award, tries: 1)
+      })
+
+      cheapest = endings.min_by(routes => routes.sum(route => i128(network.cost(route).units)))
+      return chosen + (cheapest else panic("each rival has an ending"))
+    }
+
+    chosen.append(market.award(network, count))
     rounds = rounds_per_award
   }
 
