@@ -22,8 +22,9 @@ The output ends like this. Times are local.
     Total cost 7,034.38: pay 5,825.00, allowance 559.38, hotels 450.00, rides 200.00
 
 It exits with 0 when it has printed a plan, even one with uncovered flights, with 2 for bad input,
-and with 3 if the output couldn't be written. The same input always gives the same plan. A week of
-1,000 flights takes about 3 seconds, one of 4,000 about 15, and a month of 16,000 a minute or two.
+and with 3 if the output couldn't be written. A closed pipe ends it quietly with 141, as it does
+other commands. The same input always gives the same plan. A week of 1,000 flights takes about 3
+seconds, one of 4,000 about 15, and a month of 16,000 a minute or two.
 
 ## The flights
 A CSV file with these columns, in any order. Other columns are ignored.

@@ -17,4 +17,12 @@ if [ -w /dev/full ]; then
   test "$code" = 3
 fi
 
+# A pipe whose reader has gone, as after `| head`.
+mkfifo pipe
+exec 3<> pipe 4> pipe 3<&-
+code=0
+"$PROGRAM" "$examples/flights.csv" "$examples/rules.json" >&4 2> err || code=$?
+test "$code" = 141
+test ! -s err
+
 "$PROGRAM" --help | grep -q usage
