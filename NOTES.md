@@ -1,13 +1,23 @@
 # Notes
 
 ## Open questions
+- **Should each airport have a time zone?** `duty.shorter` goes by the offset that's written on the
+  duty's first departure, so **a night limit can be missed without a warning** in two ways. One is a
+  time that's written in UTC and not local time. The other is a change of clocks between report and
+  departure: a 02:30+01:00 departure from AMS on 2027-10-31 is taken to report at 01:30, when clocks
+  there showed 02:30. A zone for each airport in the rules would close both, but is one more input.
 - **Does the schedule repeat?** The spec doesn't say. Flights are dated and flown once, so one near
   either end of the schedule may have no trip that starts and ends at a base, and is uncovered.
 - **How many seats are there for riding crews, and how many crews at each base?** The spec gives no
   limit, so there is none.
 - **May a flight be dropped because it's dear to cover?** No. Covering comes first, and then cost.
 - **How cheap is "cheap"?** The spec gives no figure, so a plan needn't be the cheapest. README.md
-  says by how much plans have missed it. Promising more would take a search that can undo a choice.
+  says by how much plans have missed it. Promising more would take a much slower search.
+- **Is a hotel night 24 hours?** A layover of 24:01 is billed as two nights, even from one noon to
+  the next. So a crew may be sent on rides to shorten a layover, if they cost less than a room.
+  Counting local midnights would avoid that.
+- **Should nights and rides be kept low even if they're free?** Only their cost counts. If pay and
+  rides are both free, a plan has many more trips and rides than it needs.
 - **Which limits does the airline have?** The spec names none, so README.md lists a common set. It
   has nothing that spans trips, such as hours in a week, which is the roster's job.
 
@@ -27,10 +37,14 @@
   duty, and may lay over at another base.
 - The minimum connection time also holds across a layover, and for a crew that stays on its aircraft.
 - Crews ride only on the schedule's own flights.
-- A report time is local by the offset of the duty's first departure, and a release time by that of
-  its last arrival, even if the clocks change in between.
+- A crew rides out and back only where waiting would cost more or break a limit, such as the longest
+  connection or layover.
+- A release time is printed by the offset of the duty's last arrival, even if the clocks then change.
+- If an airport's own minimum connection is above `connection.max_minutes`, crews can only lay over
+  there.
 - Trips are printed in order of their first departure, and uncovered flights in order of theirs.
 - Two rows with the same flight number, origin and departure time are refused. Years are 1 to 9998.
+- A schedule is refused if it has two columns for one of the five names, in any case of letters.
 - An unknown setting is refused. An airport that the rules name but no flight touches gets a warning.
 - So that costs can't overflow, a setting is at most 100,000 minutes, 100 duties or flights, 100
   percent or a price of 100,000,000. Prices and percents have at most two decimals.

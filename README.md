@@ -24,7 +24,8 @@ The output ends like this. Times are local.
 It exits with 0 when it has printed a plan, even one with uncovered flights, with 2 for bad input,
 and with 3 if the output couldn't be written. A closed pipe ends it quietly with 141, as it does
 other commands. The same input always gives the same plan. A week of 1,000 flights takes about 3
-seconds, one of 4,000 about 15, and a month of 16,000 a minute or two.
+seconds, one of 4,000 about 15, and a month of 16,000 a minute or two. Busy hubs take longer: a week
+of 7,500 flights through three hubs takes about 50 seconds.
 
 ## The flights
 A CSV file with these columns, in any order. Other columns are ignored.
@@ -64,7 +65,8 @@ limit that's left out doesn't apply. A trip may meet a limit exactly. Prices are
 | `expenses.allowance_per_hour` ? | The price of each hour away. |
 
 Shares of time round up to the minute. A trip's pay and allowance each round to the nearest cent.
-Only cost keeps nights and rides down, so raise their prices to get fewer of them.
+Only cost keeps nights and rides down, so raise their prices to get fewer of them. A price that's
+thousands of times the others drowns them out, and the plan then saves less on the rest.
 
 ## How cheap the plans are
 A small schedule nearly always gets the cheapest plan there is, but **a plan can cost 20% more, and
@@ -110,7 +112,7 @@ turned into text. They don't rule out a crash.
   schedules of 12 flights, where many flights need three or four duties or a layover of over a day.
   A second search, test/uncoverable.py, confirms each uncovered flight and its reason on 61
   schedules of up to 954 flights.
-- That plans are cheap, as above.
+- That plans are cheap, as above, and that no trip could drop a ride without costing more.
 - That the largest settings don't overflow a cost.
 - Reading the files, the plan's totals, and the printed text. test/audit.py works out each printed
   trip again from the input files, under the example's rules and 60 random sets.
@@ -118,5 +120,6 @@ turned into text. They don't rule out a crash.
 ## How it works
 src/reach.stet finds which flights can be covered, with a fallback trip for each.
 src/selection.stet then looks for cheaper trips, as src/market.stet puts a worth on each flight and
-src/pricing.stet searches for trips that cost less than their flights are worth. src/plans.stet and
-src/legality.stet check the result, and src/report.stet prints it.
+src/pricing.stet searches for trips that cost less than their flights are worth. src/detours.stet
+takes needless rides out of the chosen trips. src/plans.stet and src/legality.stet check the result,
+and src/report.stet prints it.
