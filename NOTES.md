@@ -6,20 +6,8 @@
   time that's written in UTC and not local time. The other is a change of clocks between report and
   departure: a 02:30+01:00 departure from AMS on 2027-10-31 is taken to report at 01:30, when clocks
   there showed 02:30. A zone for each airport in the rules would close both, but is one more input.
-- **Does the schedule repeat?** The spec doesn't say. Flights are dated and flown once, so one near
-  either end of the schedule may have no trip that starts and ends at a base, and is uncovered.
-- **How many seats are there for riding crews, and how many crews at each base?** The spec gives no
-  limit, so there is none.
-- **May a flight be dropped because it's dear to cover?** No. Covering comes first, and then cost.
-- **How cheap is "cheap"?** The spec gives no figure, so a plan needn't be the cheapest. README.md
-  says by how much plans have missed it. Promising more would take a much slower search.
-- **Is a hotel night 24 hours?** A layover of 24:01 is billed as two nights, even from one noon to
-  the next. So a crew may be sent on rides to shorten a layover, if they cost less than a room.
-  Counting local midnights would avoid that.
 - **Should nights and rides be kept low even if they're free?** Only their cost counts. If pay and
   rides are both free, a plan has many more trips and rides than it needs.
-- **Which limits does the airline have?** The spec names none, so README.md lists a common set. It
-  has nothing that spans trips, such as hours in a week, which is the roster's job.
 
 ## Rules that must always hold
 1. Every flight has exactly one working crew or is listed as uncovered, and never both.
@@ -33,6 +21,14 @@
 8. Every trip works at least one flight.
 
 ## Other rules
+- The schedule doesn't repeat. Flights are dated and flown once, so one near either end of the
+  schedule may have no trip that starts and ends at a base, and is uncovered.
+- Nothing limits the seats for riding crews, or the crews at a base.
+- Coverage comes before cost, so no flight is dropped because it's dear to cover.
+- A hotel night is each 24 hours of a layover, or part of them, so 24:01 is two nights. A crew may
+  be sent on rides to shorten a layover, if they cost less than a room.
+- The airline's limits are those in README.md. None spans trips, which is the roster's job.
+- A plan needn't be the cheapest, so long as README.md gives the measured misses.
 - A crew never lays over at its own base: resting there ends the trip. It may pass through during a
   duty, and may lay over at another base.
 - The minimum connection time also holds across a layover, and for a crew that stays on its aircraft.
