@@ -37,7 +37,7 @@ fn run(options: Options) -> Text {
   flights = read_flights(options.flights)
   airline = read_rules(options.rules)
 
-  // A misspelled airport would quietly lose its base or its own connection time.
+  // A misspelled airport would quietly lose its base, its own connection time or its zone.
   for airport in airline.airports_missing_from(flights) {
     Log.line("crew-trips: warning: the rules name {airport}, but no flight goes to or from it")
   }

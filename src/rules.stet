@@ -4,6 +4,7 @@ import json { Json }
 import time
 import ./clock
 import ./schedule { Airport, Flight }
+import ./zones { TimeZone }
 
 // These ranges are far beyond any airline's rules. They keep a trip's cost within an Int.
 pub type Minutes = Int where 0 <= it <= 100_000
@@ -24,6 +25,7 @@ pub data Rules {
   trip: TripRules,
   pay: PayRules,
   expenses: Expenses,
+  time_zones: Map<Airport, TimeZone> = Map(),
 }
 
 pub data ConnectionRules {
@@ -71,13 +73,27 @@ pub data Expenses {
 Rules is Json
 
 // An unknown name is refused, since a misspelled limit would otherwise go unenforced.
-pub fn parse(text: Str) -> Rules { json.decode_strict<Rules>(text) }
+pub fn parse(text: Str) -> Rules {
+  json.decode_strict<Rules>(text) catch e {
+    name = unknown_zone_at(e.path, text) else fail e
+    fail json.Error { ..e, reason: "{name} isn't the IANA name of a time zone" }
+  }
+}
+
+// The decoder says where a value is wrong, but not what it was.
+fn unknown_zone_at(path: Str, text: Str) -> Text? {
+  airport = try path.strip_prefix("time_zones.")
+  settings = json.parse(text) catch _ { return none }
+  name = try settings.at("time_zones").at(airport).as_text()
+  if TimeZone.read(name) is none { name } else { none }
+}
 
 // The airports that the rules name, but that no flight touches.
 pub fn Rules.airports_missing_from(self, flights: [Flight]) -> Set<Airport> {
   var named = Set.of(@bases)
   named.extend(@connection.min_minutes_at.keys())
   named.extend(@expenses.hotel_night_at.keys())
+  named.extend(@time_zones.keys())
   named.difference(Set.of(flights.flat_map(flight => [flight.from, flight.to])))
 }
 

@@ -72,3 +72,11 @@ test "a limit that's left out doesn't apply, and a ride is paid in full" {
   expect bare.pay.duty_percent == 0 and bare.pay.away_percent == 0
   expect bare.expenses.allowance_per_hour == 0
 }
+
+test "a zone belongs to an airport, which is pointed out if no flight touches it" {
+  zones = `"time_zones": {"AMS": "Europe/Amsterdam", "JFK": "US/Eastern"}, "bases"`
+  rules = parse(rules_json.replace(`"bases"`, zones))
+  expect rules.airports_missing_from([flight("AMS", "LHR", 0, 60)]) == Set.of(["JFK"])
+  expect refusal(`"bases"`, zones.replace("JFK", "jfk"))
+    == "time_zones.jfk its name must be a code of capital letters and digits"
+}
