@@ -31,7 +31,7 @@ fn is_legal_duty(duty: Duty, rules: Rules) -> Bool {
     }
   }
 
-  duty.minutes(rules) <= rules.duty.max_minutes_from(duty.first())
+  duty.minutes(rules) <= rules.max_duty_from(duty.first())
     and is_within(duty.leg_minutes(:work), rules.duty.max_flying_minutes)
     and is_within(duty.leg_count(:work), rules.duty.max_flights)
 }
@@ -85,7 +85,7 @@ spec fn duty_meets_limits(duty: Duty, rules: Rules) -> Bool {
   length = span(opener(duty), closer(duty), rules)
   length <= rules.duty.max_minutes
     and (every window in rules.duty.shorter {
-      if reports_in(window, opener(duty), rules.duty) { length <= window.max_minutes }
+      if reports_in(window, opener(duty), rules) { length <= window.max_minutes }
     })
     and at_most(flying(duty), rules.duty.max_flying_minutes)
     and at_most(legs.count(leg => leg.role == :work), rules.duty.max_flights)

@@ -34,7 +34,7 @@ pub fn Network.new(take flights: List<Flight>, take rules: Rules) -> Network {
     }
   })
 
-  duty_limits = flights.map(flight => Int(rules.duty.max_minutes_from(flight)))
+  duty_limits = flights.map(flight => Int(rules.max_duty_from(flight)))
   Network { flights, rules, duty_limits, feeders, by_arrival }
 }
 

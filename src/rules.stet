@@ -106,28 +106,28 @@ pub fn Expenses.hotel_at(self, airport: Str) -> Price {
 }
 
 // The longest that a duty may be if it begins with this flight.
-pub fn DutyRules.max_minutes_from(self, first: Flight) -> Limit {
-  claim result <= @max_minutes
-  claim every window in @shorter {
+pub fn Rules.max_duty_from(self, first: Flight) -> Limit {
+  claim result <= @duty.max_minutes
+  claim every window in @duty.shorter {
     if reports_in(window, first, self) { result <= window.max_minutes }
   }
 
-  claim result == @max_minutes or any window in @shorter {
+  claim result == @duty.max_minutes or any window in @duty.shorter {
     reports_in(window, first, self) and result == window.max_minutes
   }
 
-  var limit = @max_minutes
-  for window in @shorter {
+  var limit = @duty.max_minutes
+  for window in @duty.shorter {
     if @applies(window, first) { limit = min(limit, window.max_minutes) }
   }
 
   limit
 }
 
-fn DutyRules.applies(self, window: ShorterDuty, first: Flight) -> Bool {
+fn Rules.applies(self, window: ShorterDuty, first: Flight) -> Bool {
   claim result == reports_in(window, first, self)
 
-  local_report = first.departs + first.from_offset - @report_minutes
+  local_report = first.departs + first.from_offset - @duty.report_minutes
   spec today = local_report.floor_div(clock.minutes_per_day)
   ms = local_report.floor_mod(clock.minutes_per_day) * 60_000
   from = window.reporting_from.ms_since_midnight()
@@ -139,9 +139,15 @@ fn DutyRules.applies(self, window: ShorterDuty, first: Flight) -> Bool {
 }
 
 // Whether a duty that begins with this flight reports, by local clocks, while the window is open.
-pub spec fn reports_in(window: ShorterDuty, first: Flight, duty: DutyRules) -> Bool {
-  report = first.departs - duty.report_minutes
-  any day: Int { is_open(window, day, report + first.from_offset) }
+pub spec fn reports_in(window: ShorterDuty, first: Flight, rules: Rules) -> Bool {
+  any day: Int { is_open(window, day, shown_at_report(first, rules)) }
+}
+
+// The minute that the airport's clocks show. Only if it has no zone does the written offset count.
+spec fn shown_at_report(first: Flight, rules: Rules) -> Int {
+  report = first.departs - rules.duty.report_minutes
+  zone = rules.time_zones.get(first.from) else return report + first.from_offset
+  (report * 60 + zone.seconds_ahead(report)).floor_div(60)
 }
 
 // A window opens on every day, and closes when clocks next show `before`, that day or the next.

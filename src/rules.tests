@@ -12,20 +12,20 @@ test "an airport may have its own connection time and hotel price" {
 }
 
 test "a shorter duty goes by the local time of reporting" {
-  duty = usual_rules().duty
+  rules = usual_rules()
   for (departs, limit) in [(2259, 720), (2300, 600), (30, 600), (559, 600), (600, 720)] {
     first = flight("AMS", "LHR", at(0, departs), 60)
-    expect duty.max_minutes_from(first) == limit
-    expect duty.max_minutes_from(Flight { ..first, departs: first.departs - 120, from_offset: 120 })
+    expect rules.max_duty_from(first) == limit
+    expect rules.max_duty_from(Flight { ..first, departs: first.departs - 120, from_offset: 120 })
       == limit
   }
 }
 
 test "where shorter duties overlap, the lowest limit holds" {
   window = `{"reporting_from": "04:00", "before": "07:00", "max_minutes": 660}`
-  duty = parse(rules_json.replace(`600}]`, "600}, {window}]")).duty
+  rules = parse(rules_json.replace(`600}]`, "600}, {window}]"))
   for (departs, limit) in [(530, 600), (600, 660), (759, 660), (800, 720)] {
-    expect duty.max_minutes_from(flight("AMS", "LHR", at(1, departs), 60)) == limit
+    expect rules.max_duty_from(flight("AMS", "LHR", at(1, departs), 60)) == limit
   }
 }
 
@@ -43,12 +43,12 @@ test "rules that are misspelled, missing or out of range are refused" {
 }
 
 test "a window holds before 1970, and where local clocks show another date than UTC" {
-  duty = usual_rules().duty
+  rules = usual_rules()
   day = each(-700_000, -1, 0, 2_900_000)
   from_offset = each(-720, -210, 345, 840)
   for (departs, limit) in [(2259, 720), (2300, 600), (100, 600), (559, 600), (600, 720)] {
     first = Flight { ..flight("AMS", "LHR", at(day, departs) - from_offset, 60), from_offset }
-    expect duty.max_minutes_from(first) == limit
+    expect rules.max_duty_from(first) == limit
   }
 }
 

@@ -14,3 +14,8 @@ pub TimeZone is FromText {
 
   fn read(name: Str) -> TimeZone? { TimeZone { name, zone: Frozen.of(try tzdata.load(name)) } }
 }
+
+// How many seconds the zone's clocks are ahead of UTC, at this minute since 1970.
+pub fn TimeZone.seconds_ahead(self, minute: Int) -> Int {
+  @zone.offset_at(Moment.from_seconds(minute * 60)).seconds
+}

@@ -10,9 +10,10 @@ import os
 import re
 import subprocess
 import tempfile
-from datetime import datetime, timedelta
+from datetime import datetime, timedelta, timezone
 from fractions import Fraction
 from pathlib import Path
+from zoneinfo import ZoneInfo
 
 import uncoverable
 
@@ -35,6 +36,14 @@ def minutes(start, end):
 
 def length(count):
     return f"{count // 60}:{count % 60:02}"
+
+
+def on_clocks(time, airport, rules):
+    """The same instant, at the fixed offset that the airport's zone has then, if it has a zone."""
+    if airport not in rules["time_zones"]:
+        return time
+    offset = time.astimezone(ZoneInfo(rules["time_zones"][airport])).utcoffset()
+    return time.astimezone(timezone(offset))
 
 
 def local(time):
@@ -67,8 +76,7 @@ def cells(flight):
 def audit_duty(number, legs, rules):
     """Returns the duty's lines, its report and release times, and its minutes flown and earned."""
     duty, connection, pay = rules["duty"], rules["connection"], rules["pay"]
-    report = legs[0][1]["departs"] - timedelta(minutes=duty["report_minutes"])
-    release = legs[-1][1]["arrives"] + timedelta(minutes=duty["release_minutes"])
+    report, release = legs[0][1]["report"], legs[-1][1]["release"]
     on_duty = minutes(report, release)
     worked = [flight["minutes"] for role, flight in legs if role == "work"]
     ridden = sum(flight["minutes"] for role, flight in legs if role == "ride")
@@ -150,7 +158,7 @@ def uncovered_lines(flights, rules):
             flight["to"],
             int(flight["departs"].timestamp()) // 60,
             int(flight["arrives"].timestamp()) // 60,
-            flight["departs"].hour * 60 + flight["departs"].minute,
+            flight["report"].hour * 60 + flight["report"].minute,
         )
         for name, flight in flights.items()
     ]
@@ -160,13 +168,18 @@ def uncovered_lines(flights, rules):
 
 def audit(flights_csv, rules_json, output):
     """Returns how many flights are uncovered, and the total cost in cents."""
-    rules = json.loads(rules_json, parse_float=Fraction)
+    rules = {"time_zones": {}} | json.loads(rules_json, parse_float=Fraction)
     for section, defaults in DEFAULTS.items():
         rules[section] = defaults | rules[section]
     flights = {row["flight"]: row for row in csv.DictReader(io.StringIO(flights_csv))}
     for flight in flights.values():
-        for key in "departs", "arrives":
-            flight[key] = datetime.fromisoformat(flight[key].replace("Z", "+00:00"))
+        for key, airport, edge, later in [
+            ("departs", flight["from"], "report", -rules["duty"]["report_minutes"]),
+            ("arrives", flight["to"], "release", rules["duty"]["release_minutes"]),
+        ]:
+            written = datetime.fromisoformat(flight[key].replace("Z", "+00:00"))
+            flight[key] = on_clocks(written, airport, rules)
+            flight[edge] = on_clocks(written + timedelta(minutes=later), airport, rules)
         flight["minutes"] = minutes(flight["departs"], flight["arrives"])
 
     *blocks, summary = [
@@ -211,13 +224,17 @@ def audit(flights_csv, rules_json, output):
     return len(uncovered), sum(totals)
 
 
-def plan_and_audit(flights_csv, rules_json=None):
-    """Runs $PROGRAM, by default with the example's rules, and returns what `audit` does."""
-    example = Path(__file__).resolve().parent.parent / "examples" / "rules.json"
-    rules_json = rules_json or example.read_text()
+def plan(flights_csv, rules_json):
+    """Returns what $PROGRAM prints."""
     with tempfile.TemporaryDirectory() as folder:
         flights, rules = Path(folder) / "flights.csv", Path(folder) / "rules.json"
         flights.write_text(flights_csv)
         rules.write_text(rules_json)
-        output = subprocess.check_output([os.environ["PROGRAM"], flights, rules], text=True)
-    return audit(flights_csv, rules_json, output)
+        return subprocess.check_output([os.environ["PROGRAM"], flights, rules], text=True)
+
+
+def plan_and_audit(flights_csv, rules_json=None):
+    """Runs $PROGRAM, by default with the example's rules, and returns what `audit` does."""
+    example = Path(__file__).resolve().parent.parent / "examples" / "rules.json"
+    rules_json = rules_json or example.read_text()
+    return audit(flights_csv, rules_json, plan(flights_csv, rules_json))

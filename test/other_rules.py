@@ -65,7 +65,8 @@ def random_rules(rng):
     return json.dumps(rules)
 
 
-for seed in range(60):
-    print("seed", seed, flush=True)
-    rng = random.Random(seed)
-    plan_and_audit(schedule(rng.randint(2, 4), days=6, seed=seed), random_rules(rng))
+if __name__ == "__main__":
+    for seed in range(60):
+        print("seed", seed, flush=True)
+        rng = random.Random(seed)
+        plan_and_audit(schedule(rng.randint(2, 4), days=6, seed=seed), random_rules(rng))

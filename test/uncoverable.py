@@ -11,7 +11,7 @@ TOO_LONG = "too long for one crew"
 OUT_OF_REACH = "no crew can get there and fly it within the limits"
 NO_WAY_HOME = "its crew couldn't get back to base within the limits"
 
-# Times are minutes since 1970, and `clock` is the local minute of the day at departure.
+# Times are minutes since 1970, and `clock` is the local minute of the day at report.
 Flight = namedtuple("Flight", "name origin destination departs arrives clock")
 Duty = namedtuple("Duty", "first last report release flights")
 
@@ -19,7 +19,7 @@ Duty = namedtuple("Duty", "first last report release flights")
 def longest_duty(first, rules):
     duty = rules["duty"]
     limits = [duty["max_minutes"]]
-    now = "{:02}:{:02}".format(*divmod((first.clock - duty["report_minutes"]) % 1440, 60))
+    now = "{:02}:{:02}".format(*divmod(first.clock, 60))
     for window in duty["shorter"]:
         start, end = window["reporting_from"], window["before"]
         if start <= now < end if start < end else not end <= now < start:
