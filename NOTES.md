@@ -1,11 +1,6 @@
 # Notes
 
 ## Open questions
-- **Should each airport have a time zone?** `duty.shorter` goes by the offset that's written on the
-  duty's first departure, so **a night limit can be missed without a warning** in two ways. One is a
-  time that's written in UTC and not local time. The other is a change of clocks between report and
-  departure: a 02:30+01:00 departure from AMS on 2027-10-31 is taken to report at 01:30, when clocks
-  there showed 02:30. A zone for each airport in the rules would close both, but is one more input.
 - **Should nights and rides be kept low even if they're free?** Only their cost counts. If pay and
   rides are both free, a plan has many more trips and rides than it needs.
 
@@ -13,12 +8,14 @@
 1. Every flight has exactly one working crew or is listed as uncovered, and never both.
 2. Every trip leaves from its own base and returns to it, and each leg leaves from where the last
    one landed.
-3. Every trip meets all the supplied limits, to the minute.
+3. Every trip meets all the supplied limits, to the minute, by real clocks where airports have zones.
 4. Riding as a passenger counts as duty, and never covers a flight.
 5. Nobody rides on an uncovered flight, since it has no crew to fly it.
 6. A flight is uncovered only if no legal trip can work it.
 7. A trip's cost follows the pay rules to the cent, and no crew is paid for less than it flies.
 8. Every trip works at least one flight.
+9. Where the airports have zones, the same flights get the same plan in whatever offsets they're
+   written.
 
 ## Other rules
 - The schedule doesn't repeat. Flights are dated and flown once, so one near either end of the
@@ -35,7 +32,9 @@
 - Crews ride only on the schedule's own flights.
 - A crew rides out and back only where waiting would cost more or break a limit, such as the longest
   connection or layover.
-- A release time is printed by the offset of the duty's last arrival, even if the clocks then change.
+- At an airport with no zone, a report is printed by the offset of the duty's first departure, and a
+  release by that of its last arrival.
+- A zone's name has to have IANA's own capitals. Old names, such as US/Eastern, are accepted.
 - If an airport's own minimum connection is above `connection.max_minutes`, crews can only lay over
   there.
 - Trips are printed in order of their first departure, and uncovered flights in order of theirs.

@@ -34,7 +34,19 @@ A CSV file with these columns, in any order. Other columns are ignored.
     XA101,AMS,LHR,2027-03-01T07:00+01:00,2027-03-01T07:20Z
 
 Airports are codes of capital letters and digits. Times are whole minutes with an offset from UTC.
-Give each airport's local time, since `duty.shorter` and the output go by these offsets.
+
+## Local time
+Give each airport a zone in `time_zones`. The offset that's written on a time then only fixes the
+instant. `duty.shorter` goes by what the airport's clocks show at the moment of report, and each
+time is printed as they show it. Lengths are always real elapsed minutes.
+
+**At an airport with no zone, a night limit can be missed.** The written offsets are taken for its
+clocks, which is wrong if the schedule isn't in local time, or if the clocks change between report
+and departure. The printed times are then wrong in the same way.
+
+**The zones' data can go out of date.** It's IANA's release 2026f, and is built into the program. If
+a country has since changed its clocks, its limits and times are wrong, with no warning, until the
+program is built with newer data. Until then, leave that zone out and write local times.
 
 ## The rules
 A JSON file, like [examples/rules.json](examples/rules.json). A setting marked ? is optional, and a
@@ -63,6 +75,7 @@ limit that's left out doesn't apply. A trip may meet a limit exactly. Prices are
 | `expenses.hotel_night_at` ? | The same for particular airports, in its place. |
 | `expenses.ride` | The price of each leg ridden as a passenger. |
 | `expenses.allowance_per_hour` ? | The price of each hour away. |
+| `time_zones` ? | The IANA name of each airport's zone, as in `{"ORD": "America/Chicago"}`. |
 
 Shares of time round up to the minute. A trip's pay and allowance each round to the nearest cent.
 Only cost keeps nights and rides down, so raise their prices to get fewer of them. A price that's
@@ -93,7 +106,7 @@ plans in which:
 - every trip is an unbroken journey from a base back to the same base, with no layover there, and
   works at least one flight
 - every trip meets all the limits above, to the minute, including each `duty.shorter` window that's
-  open by local clocks when a duty reports
+  open when a duty reports, by the airport's zone or else by the written offset
 
 **Proved:**
 - In a trip that meets the limits, no two legs overlap, at least the minimum rest lies between legs
@@ -104,7 +117,7 @@ plans in which:
   connection or layover that the other can.
 
 These proofs begin with the flights and rules once they've been read, and end before the plan is
-turned into text. They don't rule out a crash.
+turned into text. They take a zone's offset from UTC as given, and don't rule out a crash.
 
 **Only tested:**
 - That the search's plans pass the check. One that didn't would stop the program.
@@ -116,6 +129,8 @@ turned into text. They don't rule out a crash.
 - That the largest settings don't overflow a cost.
 - Reading the files, the plan's totals, and the printed text. test/audit.py works out each printed
   trip again from the input files, under the example's rules and 60 random sets.
+- Looking up a zone's offset, and that the written offsets then change nothing. test/real_clocks.py
+  audits 36 schedules around changes of clocks by Python's own zones.
 
 ## How it works
 src/reach.stet finds which flights can be covered, with a fallback trip for each.

@@ -30,7 +30,7 @@ pub fn parse(text: Str) -> (Minute, Offset)? {
 }
 
 // What local clocks show, as in 2027-03-01 06:30.
-pub fn local_text(minute: Int, offset: Offset) -> Text {
+pub fn local_text(minute: Int, offset: Int) -> Text {
   moment = Moment.from_seconds((minute + offset) * 60)
   time_of_day = time.time_of_day(moment)
   "{time.date(moment)} {time_of_day.hour.zero_pad(2)}:{time_of_day.minute.zero_pad(2)}"

@@ -212,3 +212,22 @@ test "a report and a release go by their own side of a change of clocks" with sc
   settings = amsterdam_rules().replace(`"min_minutes": 30`, `"min_minutes": 45`)
   expect_result(rows, settings, printed(plan))
 }
+
+test "a zone serves for the first and last years, with the longest report and release"
+    with scenarios {
+  year = each("0001-01-01", "9998-12-31")
+  settings = with_zones(night_rules, american_zones)
+    .replace(`"report_minutes": 60`, `"report_minutes": 49000`)
+    .replace(`"release_minutes": 15`, `"release_minutes": 49000`)
+  with_example(() => {
+    write_file(
+      "flights.csv",
+      "flight,from,to,departs,arrives\n{early_in_utc.replace("2027-03-01", year)}",
+    )
+    write_file(
+      "rules.json",
+      settings.replace("780", "100000").replace("660", "100000").replace("5760", "100000"),
+    )
+    expect plan_example().stdout.contains("2 of 2 flights covered")
+  })
+}

@@ -1,6 +1,6 @@
 // Writes a plan for people to read. Times are local to their airports.
 import unicode
-import ./clock { length_text, local_text }
+import ./clock { Offset, length_text }
 import ./pay { Cost }
 import ./plans { Plan }
 import ./reach { Obstacle }
@@ -14,7 +14,7 @@ pub fn write(plan: Plan, obstacles: Map<Flight, Obstacle>) -> Text {
   if not plan.uncovered.is_empty() {
     rows = plan.uncovered.map(flight => {
       obstacle = obstacles.get(flight) else panic("only a flight with an obstacle is uncovered")
-      flight_cells(flight) + ["{obstacle.explanation}"]
+      flight_cells(flight, plan.rules) + ["{obstacle.explanation}"]
     })
 
     out.add("Uncovered flights\n{indented_table("  ", rows)}\n")
@@ -44,21 +44,25 @@ fn trip_text(number: Int, trip: Trip, rules: Rules) -> Text {
 }
 
 fn duty_text(number: Int, duty: Duty, rules: Rules) -> Text {
-  report = local_text(duty.report(rules), duty.first().from_offset)
-  release = local_text(duty.release(rules), duty.last().to_offset)
+  report = time_at(duty.first().from, duty.report(rules), duty.first().from_offset, rules)
+  release = time_at(duty.last().to, duty.release(rules), duty.last().to_offset, rules)
   lengths =
     "{length_text(duty.minutes(rules))} on duty, {length_text(duty.leg_minutes(:work))} flying"
-  rows = duty.legs.map(leg => ["{leg.role.name}"] + flight_cells(leg.flight))
+  rows = duty.legs.map(leg => ["{leg.role.name}"] + flight_cells(leg.flight, rules))
   "  Duty {number}: report {report}, release {release}, {lengths}\n{indented_table("    ", rows)}"
 }
 
-fn flight_cells(flight: Flight) -> List<Text> {
+fn flight_cells(flight: Flight, rules: Rules) -> List<Text> {
   [
     flight.number,
-    "{flight.from} {local_text(flight.departs, flight.from_offset)}",
-    "{flight.to} {local_text(flight.arrives, flight.to_offset)}",
+    "{flight.from} {time_at(flight.from, flight.departs, flight.from_offset, rules)}",
+    "{flight.to} {time_at(flight.to, flight.arrives, flight.to_offset, rules)}",
     length_text(flight.minutes()),
   ]
+}
+
+fn time_at(airport: Str, minute: Int, written: Offset, rules: Rules) -> Text {
+  clock.local_text(minute, rules.offset_at(airport, minute, written))
 }
 
 fn indented_table(indent: Str, rows: [List<Text>]) -> Text {

@@ -2,7 +2,7 @@
 // each setting means.
 import json { Json }
 import time
-import ./clock
+import ./clock { Offset }
 import ./schedule { Airport, Flight }
 import ./zones { TimeZone }
 
@@ -105,6 +105,13 @@ pub fn Expenses.hotel_at(self, airport: Str) -> Price {
   @hotel_night_at.get(airport) else @hotel_night
 }
 
+// How many minutes an airport's clocks are ahead of UTC at this minute. The offset that was written
+// in the schedule only stands in for a missing zone.
+pub fn Rules.offset_at(self, airport: Str, minute: Int, written: Offset) -> Int {
+  zone = @time_zones.get(airport) else return written
+  zone.seconds_ahead(minute).floor_div(60)
+}
+
 // The longest that a duty may be if it begins with this flight.
 pub fn Rules.max_duty_from(self, first: Flight) -> Limit {
   claim result <= @duty.max_minutes
@@ -127,7 +134,9 @@ pub fn Rules.max_duty_from(self, first: Flight) -> Limit {
 fn Rules.applies(self, window: ShorterDuty, first: Flight) -> Bool {
   claim result == reports_in(window, first, self)
 
-  local_report = first.departs + first.from_offset - @duty.report_minutes
+  report = first.departs - @duty.report_minutes
+  local_report = report + @offset_at(first.from, report, first.from_offset)
+  prove local_report == shown_at_report(first, self)
   spec today = local_report.floor_div(clock.minutes_per_day)
   ms = local_report.floor_mod(clock.minutes_per_day) * 60_000
   from = window.reporting_from.ms_since_midnight()

@@ -9,6 +9,7 @@ pub fn is_airport_code(text: Str) -> Bool {
   not text.is_empty() and text.bytes.all(byte => byte is 'A'..='Z' | '0'..='9')
 }
 
+// The offsets are as they were written. For what an airport's clocks show, ask `Rules.offset_at`.
 pub data Flight {
   number: Text,
   from: Airport,
