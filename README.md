@@ -42,7 +42,9 @@ time is printed as they show it. Lengths are always real elapsed minutes.
 
 **At an airport with no zone, a night limit can be missed.** The written offsets are taken for its
 clocks, which is wrong if the schedule isn't in local time, or if the clocks change between report
-and departure. The printed times are then wrong in the same way.
+and departure. The printed times are then wrong in the same way. If `duty.shorter` has a window, one
+warning names the airports with no zone that have a departure at offset zero. Nothing warns of any
+other wrong offset, or of a change of clocks.
 
 **The zones' data can go out of date.** It's IANA's release 2026f, and is built into the program. If
 a country has since changed its clocks, its limits and times are wrong, with no warning, until the

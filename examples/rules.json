@@ -23,5 +23,13 @@
     "hotel_night_at": {"LHR": 700},
     "ride": 200,
     "allowance_per_hour": 12.50
+  },
+  "time_zones": {
+    "AMS": "Europe/Amsterdam",
+    "CPH": "Europe/Copenhagen",
+    "LHR": "Europe/London",
+    "LIS": "Europe/Lisbon",
+    "MAD": "Europe/Madrid",
+    "OSL": "Europe/Oslo"
   }
 }

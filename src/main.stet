@@ -42,6 +42,16 @@ fn run(options: Options) -> Text {
     Log.line("crew-trips: warning: the rules name {airport}, but no flight goes to or from it")
   }
 
+  zoneless = airline.airports_needing_zones(flights)
+  if not zoneless.is_empty() {
+    Log.line(
+      system.unquoted_line(
+        "crew-trips: warning: duty.shorter may be missed, since flights depart in UTC from airports "
+          + "that aren't in time_zones: {zoneless.join(", ")}"
+      )
+    )
+  }
+
   (plan, obstacles) = planner.make_plan(flights, airline)
   report.write(plan, obstacles)
 }

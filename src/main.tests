@@ -42,7 +42,7 @@ test "an empty schedule has an empty plan, and airports that aren't in it are po
     expect plan_example() == CommandResult {
       stdout: "0 of 0 flights covered by 0 trips, with 0 hotel nights and 0 rides\n"
         + "Total cost 0.00: pay 0.00, allowance 0.00, hotels 0.00, rides 0.00\n",
-      stderr: ["AMS", "CPH", "LHR"]
+      stderr: ["AMS", "CPH", "LHR", "LIS", "MAD", "OSL"]
         .map(airport => {
           "crew-trips: warning: the rules name {airport}, but no flight goes to or from it\n"
         })
@@ -229,5 +229,57 @@ test "a zone serves for the first and last years, with the longest report and re
       settings.replace("780", "100000").replace("660", "100000").replace("5760", "100000"),
     )
     expect plan_example().stdout.contains("2 of 2 flights covered")
+  })
+}
+
+fn zone_warning(airports: Str) -> Text {
+  "crew-trips: warning: duty.shorter may be missed, since flights depart in UTC from airports "
+    + "that aren't in time_zones: {airports}\n"
+}
+
+test "with no zones, times in UTC are taken as written, with a warning" with scenarios {
+  plan = """
+    Trip 1 from ORD: 1 duty, 12:15 away, cost 2,550.00
+      Duty 1: report 2027-03-01 10:00, release 2027-03-01 22:15, 12:15 on duty, 8:30 flying
+        work  A1  ORD 2027-03-01 11:00  SFO 2027-03-01 15:30  4:30
+        work  A2  SFO 2027-03-01 18:00  ORD 2027-03-01 22:00  4:00
+      Pay 2,550.00 for 8:30, allowance 0.00, hotels 0.00, rides 0.00
+
+    2 of 2 flights covered by 1 trip, with 0 hotel nights and 0 rides
+    Total cost 2,550.00: pay 2,550.00, allowance 0.00, hotels 0.00, rides 0.00
+    """
+
+  warned = CommandResult { ..printed(plan), stderr: zone_warning("ORD, SFO") }
+  expect_result(early_in_utc, night_rules, warned)
+}
+
+fn warnings(rows: Str, settings: Str) -> Text {
+  write_file("flights.csv", "flight,from,to,departs,arrives\n{rows}\n")
+  write_file("rules.json", settings)
+  plan_example().stderr
+}
+
+test "the warning is only for a window, and a departure at offset zero with no zone"
+    with scenarios {
+  with_example(() => {
+    expect warnings(early_in_utc, with_zones(night_rules, `{"ORD": "America/Chicago"}`))
+      == zone_warning("SFO")
+    expect warnings(early_in_utc.replace("18:00Z", "10:00-08:00"), night_rules)
+      == zone_warning("ORD")
+    expect warnings(early_in_utc.replace("Z", "+00:00"), night_rules) == zone_warning("ORD, SFO")
+
+    window = `{"reporting_from": "17:00", "before": "05:00", "max_minutes": 660}`
+    expect warnings(early_in_utc, night_rules.replace(window, "")) == ""
+  })
+}
+
+test "the warning names each airport once, however many there are" with scenarios {
+  airports = List.filled_by(1000, i => "A{i.zero_pad(3)}")
+  rows = airports.flat_map(airport => {
+    ["F1", "F2"].map(number => "{number},{airport},ORD,2027-03-01T11:00Z,2027-03-01T12:00Z")
+  })
+
+  with_example(() => {
+    expect warnings(rows.reversed().join("\n"), night_rules) == zone_warning(airports.join(", "))
   })
 }

@@ -97,6 +97,13 @@ pub fn Rules.airports_missing_from(self, flights: [Flight]) -> Set<Airport> {
   named.difference(Set.of(flights.flat_map(flight => [flight.from, flight.to])))
 }
 
+// The airports where a shorter duty may be missed, since their times look like UTC and not local.
+pub fn Rules.airports_needing_zones(self, flights: [Flight]) -> List<Airport> {
+  if @duty.shorter.is_empty() { return [] }
+  doubtful = flights.filter(flight => flight.from_offset == 0 and not @time_zones.has(flight.from))
+  Set.of(doubtful.map(flight => flight.from)).keys().sorted()
+}
+
 pub fn ConnectionRules.min_at(self, airport: Str) -> Minutes {
   @min_minutes_at.get(airport) else @min_minutes
 }

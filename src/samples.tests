@@ -30,8 +30,10 @@ pub fn usual_rules() -> Rules {
 
 const example_rules_json: Str = embed "../examples/rules.json"
 
+// Without their zones, since made-up airlines have offsets of their own.
 pub fn example_rules() -> Rules {
-  rules.parse(example_rules_json) catch e { panic("{e}") }
+  example = rules.parse(example_rules_json) catch e { panic("{e}") }
+  Rules { ..example, time_zones: Map() }
 }
 
 // A time on the given day, where 630 is 06:30.

@@ -236,5 +236,6 @@ def plan(flights_csv, rules_json):
 def plan_and_audit(flights_csv, rules_json=None):
     """Runs $PROGRAM, by default with the example's rules, and returns what `audit` does."""
     example = Path(__file__).resolve().parent.parent / "examples" / "rules.json"
-    rules_json = rules_json or example.read_text()
+    # The example's zones are left out, since made-up airlines have offsets of their own.
+    rules_json = rules_json or json.dumps(json.loads(example.read_text()) | {"time_zones": {}})
     return audit(flights_csv, rules_json, plan(flights_csv, rules_json))
