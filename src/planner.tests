@@ -253,3 +253,12 @@ test "no price is so low or so high that a flight is dropped" {
   coverable = model.flyable_trips(flights, rules).flat_map(trip => model.flights_of(trip, :work))
   expect make_plan(flights, rules).0.uncovered == flights.filter(leg => not coverable.has(leg))
 }
+
+const week_flights: Str = embed "../test/week.csv"
+const week_rules: Str = embed "../test/week.json"
+
+test "no crew is sent out for ZZ103, when another rides it and could work it" {
+  (plan, _) = make_plan(schedule.parse(week_flights), rules.parse(week_rules))
+  expect plan.uncovered.size == 5
+  expect total_cost(plan) <= Money(129_037.87) - Money(1_746.37)
+}
