@@ -188,17 +188,45 @@ test "a crew doesn't ride out and back for nothing, even if rides are free" {
   expect rides == [flights[0]]
 }
 
-test "no trip could work its flights for the same money or less with only some of its rides" {
-  set_time_limit(120s)
-  (flight_count, seeds) = each((16, 200), (60, 5))
-  (flights, drawn) = model.airline(each(Draw.all), each(0..seeds), flight_count)
+// Drawn rules in which nothing is free, or rides are, or all but hotels.
+fn with_each_free(drawn: Rules) -> Rules {
   var rules = drawn
-  free = each(0, 1, 2)  // Nothing, rides, or all but hotels.
+  free = each(0, 1, 2)
   if free >= 1 { (rules.expenses.ride, rules.pay.ride_percent) = (0, 0) }
   if free == 2 {
     (rules.pay.per_hour, rules.expenses.allowance_per_hour) = (0, 0)
   }
 
+  rules
+}
+
+// The model may also move the crew's layovers, and drop its other rides.
+test "no crew that rides all of another's work could take it over for the same money or less" {
+  set_time_limit(120s)
+  (flight_count, seeds) = each((16, 200), (60, 5))
+  (flights, drawn) = model.airline(each(Draw.all), each(0..seeds), flight_count)
+  rules = with_each_free(drawn)
+  trips = make_plan(flights, rules).0.trips
+  for trip in trips {
+    for rider in trips {
+      taken = model.flights_of(trip, :work)
+      if not taken.all(leg => model.flights_of(rider, :ride).has(leg)) { continue }
+      both = Set.of(taken + model.flights_of(rider, :work))
+      own = rider.duties.flat_map(duty => duty.legs).map(leg => leg.flight)
+      for other in model.legal_trips(own, rules) {
+        if Set.of(model.flights_of(other, :work)) != both { continue }
+        expect pay.cost(other, rules).total()
+          > pay.cost(trip, rules).total() + pay.cost(rider, rules).total()
+      }
+    }
+  }
+}
+
+test "no trip could work its flights for the same money or less with only some of its rides" {
+  set_time_limit(120s)
+  (flight_count, seeds) = each((16, 200), (60, 5))
+  (flights, drawn) = model.airline(each(Draw.all), each(0..seeds), flight_count)
+  rules = with_each_free(drawn)
   for trip in make_plan(flights, rules).0.trips {
     own = trip.duties.flat_map(duty => duty.legs).map(leg => leg.flight)
     for other in model.legal_trips(own, rules) {

@@ -1,5 +1,6 @@
 // A plan can only be made here, so whatever is printed has passed these checks.
 import ./legality { is_round_trip, meets_limits }
+import ./pay
 import ./rules { Rules }
 import ./schedule { Flight }
 import ./trips { Leg, Trip }
@@ -26,6 +27,11 @@ pub type Plan {
     @flights.has(leg.flight) and not @uncovered.has(leg.flight)
   }
 
+  // No trip is needless.
+  claim every trip in @trips {
+    every rider in @trips { not could_take_over(rider, trip, @rules) }
+  }
+
 spec fn all_legs(trips: [Trip]) -> [Leg] {
   trips.flat_map(trip => trip.duties.flat_map(duty => duty.legs))
 }
@@ -38,6 +44,18 @@ spec fn works_a_flight(trip: Trip) -> Bool {
   any duty in trip.duties {
     any leg in duty.legs { leg.role == :work }
   }
+}
+
+// One crew rides all that a trip works, and could work it within the limits for no more money.
+spec fn could_take_over(rider: Trip, trip: Trip, rules: Rules) -> Bool {
+  (every duty in trip.duties {
+    every leg in duty.legs {
+      if leg.role == :work { rider.has(leg.flight, :ride) }
+    }
+  })
+    and meets_limits(rider.taking_over(trip), rules)
+    and pay.cost(rider.taking_over(trip), rules).total()
+      <= pay.cost(rider, rules).total() + pay.cost(trip, rules).total()
 }
 
 spec fn is_sound(flights: [Flight], rules: Rules, trips: [Trip]) -> Bool {

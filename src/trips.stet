@@ -36,3 +36,29 @@ pub fn Trip.minutes_away(self, rules: Rules) -> Int {
 
 pub fn Trip.leg_count(self, role: Role) -> Int { @duties.sum(duty => duty.leg_count(role)) }
 pub fn Trip.leg_minutes(self, role: Role) -> Int { @duties.sum(duty => duty.leg_minutes(role)) }
+
+pub fn Trip.has(self, flight: Flight, role: Role) -> Bool {
+  @duties.any(duty => duty.legs.any(leg => leg.role == role and leg.flight == flight))
+}
+
+// The same journey, in which this crew also works those of its legs that the other trip works.
+pub fn Trip.taking_over(self, other: Trip) -> Trip {
+  claim result.base == @base and result.duties.size == @duties.size
+  claim every i, duty in @duties {
+    result.duties[i].legs.size == duty.legs.size and every j, leg in duty.legs {
+      taken = result.duties[i].legs[j]
+      taken.flight == leg.flight
+        and (taken.role == :work) == (leg.role == :work or other.has(leg.flight, :work))
+    }
+  }
+
+  duties = @duties.map(duty => Duty {
+    legs: duty.legs.map(leg => if other.has(leg.flight, :work) {
+      Leg { ..leg, role: :work }
+    } else {
+      leg
+    }),
+  })
+
+  Trip { base: @base, duties }
+}
