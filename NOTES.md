@@ -16,6 +16,8 @@
 8. Every trip works at least one flight.
 9. Where the airports have zones, the same flights get the same plan in whatever offsets they're
    written.
+10. No trip is printed whose whole work one other crew already rides, and could legally do without
+    raising the plan's cost.
 
 ## Other rules
 - The schedule doesn't repeat. Flights are dated and flown once, so one near either end of the

@@ -109,6 +109,8 @@ plans in which:
   works at least one flight
 - every trip meets all the limits above, to the minute, including each `duty.shorter` window that's
   open when a duty reports, by the airport's zone or else by the written offset
+- no trip works only flights that one other crew rides, if that crew could work them too, on the
+  same journey, within the limits and without raising the cost
 
 **Proved:**
 - In a trip that meets the limits, no two legs overlap, at least the minimum rest lies between legs
@@ -128,6 +130,7 @@ turned into text. They take a zone's offset from UTC as given, and don't rule ou
   A second search, test/uncoverable.py, confirms each uncovered flight and its reason on 61
   schedules of up to 954 flights.
 - That plans are cheap, as above, and that no trip could drop a ride without costing more.
+- That no crew could take over another's whole trip by moving a layover or dropping a ride, either.
 - That the largest settings don't overflow a cost.
 - Reading the files, the plan's totals, and the printed text. test/audit.py works out each printed
   trip again from the input files, under the example's rules and 60 random sets.
@@ -138,5 +141,5 @@ turned into text. They take a zone's offset from UTC as given, and don't rule ou
 src/reach.stet finds which flights can be covered, with a fallback trip for each.
 src/selection.stet then looks for cheaper trips, as src/market.stet puts a worth on each flight and
 src/pricing.stet searches for trips that cost less than their flights are worth. src/detours.stet
-takes needless rides out of the chosen trips. src/plans.stet and src/legality.stet check the result,
-and src/report.stet prints it.
+takes needless rides out of the chosen trips, and src/takeovers.stet drops those that another crew
+can work. src/plans.stet and src/legality.stet check the result, and src/report.stet prints it.

@@ -1,31 +1,34 @@
 // Takes needless rides out of a route. Selection leaves some in, when a trip loses its flights to
 // another crew and rides them instead, or when riding costs no more than waiting.
+import ./legality
 import ./network { Network, Route, Step, worked }
-import ./pay
 import ./pricing { Demand, Pricer }
+import ./rules { Money }
 
 // A route has few flights, so the search among them can be wide.
 const width = 16
 
-// Returns the cheapest way found to work the same flights with only this route's legs, from any
-// base. Of ways that cost the same, it takes the one with the fewest legs.
-pub fn remove(network: Network, route: [Step]) -> Route {
+// Returns the cheapest legal way found to work the same flights with only this route's legs, from
+// any base, or none if that's over the budget. Of ways that cost the same, it takes the one with
+// the fewest legs. The route itself may have too much flying, which moving a layover can mend.
+pub fn remove(network: Network, route: [Step], budget: Money) -> Route? {
   var rules = copy network.rules
   rules.expenses.ride = max(rules.expenses.ride, 0.01)
   own = Network(route.map(step => network.flights[step.flight]), rules)
 
-  // Each flight is worth more than the whole trip costs, so the best bargains work them all.
-  worth = F64(pay.cost(network.trip(route), own.rules).total().units) * 2.0 + 100.0
+  // Each flight is worth more than the whole trip may cost, so the best bargains work them all.
+  worth = F64(budget.units + route.size) * 2.0 + 100.0
   demands = route.map(step => if step.role == :work { Demand.open(worth) } else { :crewed })
 
-  var best = copy route
+  var ways = List<Route>()
+  if legality.is_legal(network.trip(route), network.rules) { ways.push(route) }
   for base in own.rules.bases {
     for bargain in Pricer(own, base).bargains(own, demands, width, toll: 0.0) {
       other = bargain.map(step => Step { ..step, flight: route[step.flight].flight })
-      if worked(other) != worked(route) { continue }
-      if (network.cost(other), other.size) < (network.cost(best), best.size) { best = other }
+      if worked(other) == worked(route) { ways.push(other) }
     }
   }
 
-  best
+  ways.retain(way => network.cost(way) <= budget)
+  ways.min_by(way => (network.cost(way), way.size))
 }

@@ -6,6 +6,7 @@ import ./reach { Obstacle }
 import ./rules { Rules }
 import ./schedule { Flight }
 import ./selection
+import ./takeovers
 
 // The flights have to be in order of departure. Also returns why each uncovered one is uncovered.
 pub fn make_plan(flights: [Flight], rules: Rules) -> (Plan, Map<Flight, Obstacle>) {
@@ -20,8 +21,12 @@ pub fn make_plan(flights: [Flight], rules: Rules) -> (Plan, Map<Flight, Obstacle
     }
   }
 
-  routes = selection.select(network, reserves).map(route => detours.remove(network, route))
-  var trips = routes.map(route => network.trip(route))
+  routes = selection.select(network, reserves).map(route => {
+    detours.remove(network, route, budget: network.cost(route))
+      else panic("a selected route is legal")
+  })
+
+  var trips = takeovers.apply(network, routes).map(route => network.trip(route))
   trips.sort_by(trip => (trip.first().first().departs, trip.base[..]))
   plan = Plan.of(flights, rules, trips) catch flaw { panic("the search made a bad plan: {flaw}") }
   if plan.uncovered != obstacles.keys() { panic("a flight that had a route was left uncovered") }

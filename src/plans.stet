@@ -53,6 +53,7 @@ spec fn could_take_over(rider: Trip, trip: Trip, rules: Rules) -> Bool {
       if leg.role == :work { rider.has(leg.flight, :ride) }
     }
   })
+    and is_round_trip(rider.taking_over(trip), rules)
     and meets_limits(rider.taking_over(trip), rules)
     and pay.cost(rider.taking_over(trip), rules).total()
       <= pay.cost(rider, rules).total() + pay.cost(trip, rules).total()
@@ -61,12 +62,21 @@ spec fn could_take_over(rider: Trip, trip: Trip, rules: Rules) -> Bool {
 spec fn is_sound(flights: [Flight], rules: Rules, trips: [Trip]) -> Bool {
   (every trip in trips { is_round_trip(trip, rules) and meets_limits(trip, rules) })
     and (every trip in trips { works_a_flight(trip) })
+    and (every trip in trips {
+      every rider in trips { not could_take_over(rider, trip, rules) }
+    })
     and every leg in all_legs(trips) {
       flights.has(leg.flight) and working_crews(trips, leg.flight) == 1
     }
 }
 
-pub type Flaw = illegal_trip | only_rides | unknown_flight | two_crews | ride_without_crew
+pub type Flaw =
+  | illegal_trip
+  | only_rides
+  | unknown_flight
+  | two_crews
+  | ride_without_crew
+  | needless_trip
 
 pub fn Plan.of(flights: [Flight], rules: Rules, trips: [Trip]) -> Plan {
   claim if succeeds { result.flights == flights and result.trips == trips }
@@ -84,6 +94,9 @@ pub fn Plan.of(flights: [Flight], rules: Rules, trips: [Trip]) -> Plan {
 
   worked = worked_once(legs) else fail Flaw.two_crews
   if not legs.all(leg => worked.has(leg.flight)) { fail Flaw.ride_without_crew }
+  if trips.any(trip => trips.any(rider => can_take_over(rider, trip, rules))) {
+    fail Flaw.needless_trip
+  }
 
   Plan { flights, rules, trips, uncovered: flights.filter(flight => not worked.has(flight)) }
 }
@@ -92,6 +105,20 @@ fn has_work(trip: Trip) -> Bool {
   claim result == works_a_flight(trip)
 
   trip.duties.any(duty => duty.legs.any(leg => leg.role == :work))
+}
+
+fn can_take_over(rider: Trip, trip: Trip, rules: Rules) -> Bool {
+  claim result == could_take_over(rider, trip, rules)
+
+  rides_it_all = trip.duties.all(duty => {
+    duty.legs.all(leg => leg.role == :ride or rider.has(leg.flight, :ride))
+  })
+
+  if not rides_it_all { return false }
+  both = rider.taking_over(trip)
+  legality.is_legal(both, rules)
+    and pay.cost(both, rules).total()
+      <= pay.cost(rider, rules).total() + pay.cost(trip, rules).total()
 }
 
 // Returns the flights that these legs work, or none if one is worked twice.

@@ -1,3 +1,4 @@
+import ./rules { Expenses, PayRules }
 import ./samples { ride, trip, usual_rules, work }
 
 const out = work("AMS", "OSL", 480, 60)
@@ -38,4 +39,37 @@ test "an illegal trip or a retimed flight is refused" {
   expect plan_of([trip([[out]])]) fails :illegal_trip
   retimed = Leg { flight: Flight { ..back.flight, arrives: 659 }, role: :work }
   expect plan_of([trip([[out, retimed]])]) fails :unknown_flight
+}
+
+// Each of two crews works one way, and rides the other.
+const halves: List<Trip> = [
+  trip([[out, Leg { ..back, role: :ride }]]),
+  trip([[Leg { ..out, role: :ride }, back]]),
+]
+
+test "a trip is refused if another crew rides its work, unless that crew may not work it" {
+  expect plan_of(halves) fails :needless_trip
+
+  var rules = usual_rules()
+  rules.duty.max_flying_minutes = 120
+  expect Plan.of(flights, rules, halves) fails :needless_trip
+  rules.duty.max_flying_minutes = 119
+  expect Plan.of(flights, rules, halves).trips == halves
+}
+
+// One flight's pay rounds down to nothing, but that of both rounds up to a cent.
+test "a trip stays if taking it over would cost a cent more" {
+  short: List<Leg> = [work("AMS", "OSL", 480, 20), work("OSL", "AMS", 600, 20)]
+  trips = [0, 1].map(ridden => {
+    var legs = short
+    legs[ridden].role = :ride
+    trip([legs])
+  })
+
+  var rules = usual_rules()
+  rules.pay = PayRules { per_hour: 0.01, ride_percent: 0 }
+  rules.expenses = Expenses { hotel_night: 0, ride: 0 }
+  expect Plan.of(short.map(leg => leg.flight), rules, trips).trips == trips
+  rules.pay.per_hour = 0
+  expect Plan.of(short.map(leg => leg.flight), rules, trips) fails :needless_trip
 }
