@@ -283,3 +283,55 @@ test "the warning names each airport once, however many there are" with scenario
     expect warnings(rows.reversed().join("\n"), night_rules) == zone_warning(airports.join(", "))
   })
 }
+
+fn salaried_rules() -> Text {
+  night_rules.replace(`"per_hour": 300`, `"per_hour": 0`).replace(`"ride": 200`, `"ride": 0`)
+}
+
+test "an out-and-back gets one crew, though two would cost no more" with scenarios {
+  rows = """
+    E1,ORD,MSP,2027-03-01T08:00-06:00,2027-03-01T09:30-06:00
+    E2,MSP,ORD,2027-03-01T10:30-06:00,2027-03-01T12:00-06:00
+    """
+
+  plan = """
+    Trip 1 from ORD: 1 duty, 5:15 away, cost 0.00
+      Duty 1: report 2027-03-01 07:00, release 2027-03-01 12:15, 5:15 on duty, 3:00 flying
+        work  E1  ORD 2027-03-01 08:00  MSP 2027-03-01 09:30  1:30
+        work  E2  MSP 2027-03-01 10:30  ORD 2027-03-01 12:00  1:30
+      Pay 0.00 for 3:00, allowance 0.00, hotels 0.00, rides 0.00
+
+    2 of 2 flights covered by 1 trip, with 0 hotel nights and 0 rides
+    Total cost 0.00: pay 0.00, allowance 0.00, hotels 0.00, rides 0.00
+    """
+
+  expect_result(rows, salaried_rules(), printed(plan))
+}
+
+test "crews sleep at home, though rooms are free" with scenarios {
+  rows = """
+    G1,ORD,MSP,2027-03-01T08:00-06:00,2027-03-01T09:30-06:00
+    G2,MSP,ORD,2027-03-01T10:30-06:00,2027-03-01T12:00-06:00
+    G3,ORD,MSP,2027-03-02T08:00-06:00,2027-03-02T09:30-06:00
+    G4,MSP,ORD,2027-03-02T10:30-06:00,2027-03-02T12:00-06:00
+    """
+
+  plan = """
+    Trip 1 from ORD: 1 duty, 5:15 away, cost 0.00
+      Duty 1: report 2027-03-01 07:00, release 2027-03-01 12:15, 5:15 on duty, 3:00 flying
+        work  G1  ORD 2027-03-01 08:00  MSP 2027-03-01 09:30  1:30
+        work  G2  MSP 2027-03-01 10:30  ORD 2027-03-01 12:00  1:30
+      Pay 0.00 for 3:00, allowance 0.00, hotels 0.00, rides 0.00
+
+    Trip 2 from ORD: 1 duty, 5:15 away, cost 0.00
+      Duty 1: report 2027-03-02 07:00, release 2027-03-02 12:15, 5:15 on duty, 3:00 flying
+        work  G3  ORD 2027-03-02 08:00  MSP 2027-03-02 09:30  1:30
+        work  G4  MSP 2027-03-02 10:30  ORD 2027-03-02 12:00  1:30
+      Pay 0.00 for 3:00, allowance 0.00, hotels 0.00, rides 0.00
+
+    4 of 4 flights covered by 2 trips, with 0 hotel nights and 0 rides
+    Total cost 0.00: pay 0.00, allowance 0.00, hotels 0.00, rides 0.00
+    """
+
+  expect_result(rows, salaried_rules().replace("450", "0"), printed(plan))
+}

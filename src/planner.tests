@@ -290,3 +290,18 @@ test "no crew is sent out for ZZ103, when another rides it and could work it" {
   expect plan.uncovered.size == 5
   expect total_cost(plan) <= Money(129_037.87) - Money(1_746.37)
 }
+
+fn nights_and_rides(plan: Plan) -> (Int, Int) {
+  costs = plan.trips.map(trip => pay.cost(trip, plan.rules))
+  (costs.sum(cost => cost.nights), costs.sum(cost => cost.rides))
+}
+
+test "a week of salaried crews who ride free has 14 nights and 3 rides, whatever a room costs" {
+  var airline = rules.parse(week_rules)
+  airline.pay.per_hour = 0
+  hotel_night = each(Money(380), Money(0), Money(0.01), Money(100_000_000))
+  airline.expenses = Expenses { hotel_night, ride: 0 }
+  (plan, _) = make_plan(schedule.parse(week_flights), airline)
+  expect plan.uncovered.size == 5 and total_cost(plan) == hotel_night * 14
+  expect nights_and_rides(plan) == (14, 3)
+}
