@@ -268,24 +268,32 @@ pub fn flyable_trips(flights: [Flight], rules: Rules) -> List<Trip> {
   }
 }
 
-// The least that it costs to work every flight that can be worked, found over all sets of flights.
-pub fn least_cost(flights: [Flight], rules: Rules) -> Money {
-  var prices = Map<Int, Money>()  // Of the cheapest trip that works each set.
+// The least that it costs to work every flight that can be worked.
+pub fn least_cost(flights: [Flight], rules: Rules) -> Money { best_totals(flights, rules).0 }
+
+// That cost, and the fewest nights and rides of any plan that has it, found over all sets of
+// flights.
+pub fn best_totals(flights: [Flight], rules: Rules) -> (Money, Int) {
+  var by_trip = Map<Int, (Money, Int)>()  // Of the best trip that works each set.
   for trip in flyable_trips(flights, rules) {
     worked = flights_of(trip, :work)
       .sum(flight => 1 << (flights.find(flight) else panic("it's one of them")))
-    price = pay.cost(trip, rules).total()
-    prices[worked] = min(price, prices.get(worked) else price)
+    cost = pay.cost(trip, rules)
+    keep_better(edit by_trip, worked, (cost.total(), cost.nights + cost.rides))
   }
 
-  var cheapest = Map.of_pairs([(0, Money(0))])
-  for worked, price in prices {
-    for covered, so_far in copy cheapest {
+  var by_plan = Map.of_pairs([(0, (Money(0), 0))])
+  for worked, totals in by_trip {
+    for covered, so_far in copy by_plan {
       if (covered & worked) != 0 { continue }
-      edit best = cheapest.get_or_insert(covered | worked, so_far + price)
-      best = min(best, so_far + price)
+      keep_better(edit by_plan, covered | worked, (so_far.0 + totals.0, so_far.1 + totals.1))
     }
   }
 
-  cheapest.get(cheapest.keys().max() else 0) else panic("that's one of its keys")
+  by_plan.get(by_plan.keys().max() else 0) else panic("that's one of its keys")
+}
+
+fn keep_better(edit best: Map<Int, (Money, Int)>, worked: Int, totals: (Money, Int)) {
+  edit kept = best.get_or_insert(worked, totals)
+  if totals < kept { kept = totals }
 }

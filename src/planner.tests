@@ -1,7 +1,7 @@
 import random
 import ./model { Draw }
 import ./pay
-import ./rules { Expenses, Money, Share, TripRules }
+import ./rules { Expenses, Money, PayRules, Share, TripRules }
 import ./samples { at, flight, usual_rules }
 import ./schedule { Airport }
 
@@ -304,4 +304,44 @@ test "a week of salaried crews who ride free has 14 nights and 3 rides, whatever
   (plan, _) = make_plan(schedule.parse(week_flights), airline)
   expect plan.uncovered.size == 5 and total_cost(plan) == hotel_night * 14
   expect nights_and_rides(plan) == (14, 3)
+}
+
+// Prices at which many plans cost the same.
+type Tie = free_rides | free_rooms | all_free | unpaid_rides | room_costs_two_rides | round_prices
+
+fn with_ties(drawn: Rules, tie: Tie) -> Rules {
+  (per_hour, hotel_night, ride): (Money, Money, Money) = match tie {
+    :free_rides => (0, 400, 0)
+    :free_rooms => (0, 0, 200)
+    :all_free => (0, 0, 0)
+    :unpaid_rides => (300, 400, 0)
+    :room_costs_two_rides => (0, 400, 200)
+    :round_prices => (300, 400, 200)
+  }
+
+  Rules {
+    ..drawn,
+    pay: PayRules { per_hour, ride_percent: 0 },
+    expenses: Expenses { hotel_night, ride },
+  }
+}
+
+test "among the cheapest plans, a small schedule gets one with the fewest nights and rides" {
+  set_time_limit(120s)
+  tie = each(Tie.all)
+  var dearer = 0, busier = 0
+  for draw in Draw.all {
+    for seed in 0..100 {
+      (flights, drawn) = model.airline(draw, seed, 14)
+      rules = with_ties(drawn, tie)
+      (plan, _) = make_plan(flights, rules)
+      (nights, rides) = nights_and_rides(plan)
+      (least, fewest) = model.best_totals(flights, rules)
+      dearer += Int(total_cost(plan) != least)
+      busier += Int(total_cost(plan) == least and nights + rides != fewest)
+    }
+  }
+
+  expect dearer == 0
+  expect busier == 0
 }
