@@ -1,8 +1,7 @@
 # Notes
 
 ## Open questions
-- **Should nights and rides be kept low even if they're free?** Only their cost counts. If pay and
-  rides are both free, a plan has many more trips and rides than it needs.
+None.
 
 ## Rules that must always hold
 1. Every flight has exactly one working crew or is listed as uncovered, and never both.
@@ -18,6 +17,7 @@
    written.
 10. No trip is printed whose whole work one other crew already rides, and could legally do without
     raising the plan's cost.
+11. Saving a trip, a night or a ride never leaves a flight uncovered.
 
 ## Other rules
 - The schedule doesn't repeat. Flights are dated and flown once, so one near either end of the
@@ -32,8 +32,8 @@
   duty, and may lay over at another base.
 - The minimum connection time also holds across a layover, and for a crew that stays on its aircraft.
 - Crews ride only on the schedule's own flights.
-- A crew rides out and back only where waiting would cost more or break a limit, such as the longest
-  connection or layover.
+- A crew rides out and back only where waiting would cost more, take more nights than it saves in
+  rides, or break a limit, such as the longest connection or layover.
 - At an airport with no zone, a report is printed by the offset of the duty's first departure, and a
   release by that of its last arrival.
 - A zone's name has to have IANA's own capitals. Old names, such as US/Eastern, are accepted.

@@ -80,8 +80,9 @@ limit that's left out doesn't apply. A trip may meet a limit exactly. Prices are
 | `time_zones` ? | The IANA name of each airport's zone, as in `{"ORD": "America/Chicago"}`. |
 
 Shares of time round up to the minute. A trip's pay and allowance each round to the nearest cent.
-Only cost keeps nights and rides down, so raise their prices to get fewer of them. A price that's
-thousands of times the others drowns them out, and the plan then saves less on the rest.
+Among plans of equal cost, the search prefers the one with fewer hotel nights and rides, counted
+together, so they stay low even when they're free. To get fewer still, raise their prices. A price
+that's thousands of times the others drowns them out, and the plan then saves less on the rest.
 
 ## How cheap the plans are
 A small schedule nearly always gets the cheapest plan there is, but **a plan can cost 20% more, and
@@ -90,8 +91,8 @@ the command can't tell you when.** These made-up schedules were compared with th
 | Flights | Rules | Schedules | Not the cheapest | Over 1% dearer | The worst |
 |-|-|-:|-:|-:|-:|
 | 13, unrelated | random | 1,000 | 1 | 0 | 0.6% dearer |
-| 16, in chains as aircraft fly them | the example's | 1,200 | 2 | 0 | 0.01% |
-| 16, in chains | random | 1,200 | 6 | 1 | 20% |
+| 16, in chains as aircraft fly them | the example's | 1,200 | 0 | 0 | the cheapest |
+| 16, in chains | random | 1,200 | 5 | 1 | 20% |
 | 2,100, as 150 separate groups of chains | the example's, or random | 12 | not counted | 0 | within 1% |
 
 These are samples and not limits. The search is narrower for a larger schedule, and above 500
@@ -99,6 +100,11 @@ flights it never tries a second choice of trip. For a large airline whose flight
 cheapest plan isn't known, and so neither is the gap. Nine fleets of 100 aircraft that meet at a hub
 were compared with the cheapest plans that keep each crew on one aircraft. Eight cost at most 1%
 more than that, and one cost 6.5% more.
+
+Few nights and rides are an aim too, and not a promise. Of 3,000 schedules of 14 flights, at prices
+where many plans tie, all got the cheapest plan, and one had three more nights and rides than it
+needed. Three of 700 flights were within 5% of the fewest. Above 50 flights, the search only works at
+this if pay, rides or a room is free. Up to 500 flights it then runs twice, and takes twice as long.
 
 ## What's proved, and what isn't
 **Checked on every run,** before anything is printed. The check is proved to let through just those
@@ -129,7 +135,8 @@ turned into text. They take a zone's offset from UTC as given, and don't rule ou
   schedules of 12 flights, where many flights need three or four duties or a layover of over a day.
   A second search, test/uncoverable.py, confirms each uncovered flight and its reason on 61
   schedules of up to 954 flights.
-- That plans are cheap, as above, and that no trip could drop a ride without costing more.
+- That plans are cheap and have few nights and rides, as above, and that no trip could drop a ride
+  without costing more.
 - That no crew could take over another's whole trip by moving a layover or dropping a ride, either.
 - That the largest settings don't overflow a cost.
 - Reading the files, the plan's totals, and the printed text. test/audit.py works out each printed
@@ -140,6 +147,7 @@ turned into text. They take a zone's offset from UTC as given, and don't rule ou
 ## How it works
 src/reach.stet finds which flights can be covered, with a fallback trip for each.
 src/selection.stet then looks for cheaper trips, as src/market.stet puts a worth on each flight and
-src/pricing.stet searches for trips that cost less than their flights are worth. src/detours.stet
+src/pricing.stet searches for trips that cost less than their flights are worth. To break ties,
+they may add a small surcharge to each night and ride, which is never printed. src/detours.stet
 takes needless rides out of the chosen trips, and src/takeovers.stet drops those that another crew
 can work. src/plans.stet and src/legality.stet check the result, and src/report.stet prints it.

@@ -8,16 +8,15 @@ import ./rules { Money }
 // A route has few flights, so the search among them can be wide.
 const width = 16
 
-// Returns the cheapest legal way found to work the same flights with only this route's legs, from
-// any base, or none if that's over the budget. Of ways that cost the same, it takes the one with
-// the fewest legs. The route itself may have too much flying, which moving a layover can mend.
+// Returns the best legal way found to work the same flights with only this route's legs, from any
+// base, or none if that's over the budget. Of ways with the same score, it takes the one with the
+// fewest legs. The route itself may have too much flying, which moving a layover can mend.
 pub fn remove(network: Network, route: [Step], budget: Money) -> Route? {
-  var rules = copy network.rules
-  rules.expenses.ride = max(rules.expenses.ride, 0.01)
-  own = Network(route.map(step => network.flights[step.flight]), rules)
+  var own = Network(route.map(step => network.flights[step.flight]), network.rules)
+  own.surcharge = 0.01  // Enough to break a tie, and too little to outweigh a cent.
 
   // Each flight is worth more than the whole trip may cost, so the best bargains work them all.
-  worth = F64(budget.units + route.size) * 2.0 + 100.0
+  worth = F64(budget.units) * 2.0 + 100.0
   demands = route.map(step => if step.role == :work { Demand.open(worth) } else { :crewed })
 
   var ways = List<Route>()
@@ -30,5 +29,5 @@ pub fn remove(network: Network, route: [Step], budget: Money) -> Route? {
   }
 
   ways.retain(way => network.cost(way) <= budget)
-  ways.min_by(way => (network.cost(way), way.size))
+  ways.min_by(way => (network.score([way]), way.size))
 }

@@ -15,7 +15,7 @@ data Candidate {
 }
 
 fn Candidate.new(network: Network, take route: Route) -> Candidate {
-  cost = F64(network.cost(route).units)
+  cost = network.price(route)
   Candidate { worked: worked(route), route, cost }
 }
 
@@ -52,7 +52,7 @@ pub fn Market.new(network: Network, reserves: [Route]) -> Market {
 
   mean_cost = candidates.sum(candidate => candidate.cost) / F64(max(candidates.size, 1))
   least_step = least_step_per_reserve_cost * max(mean_cost, 1.0)
-  Market { lots, candidates, fare: F64(network.rules.expenses.ride.units), least_step }
+  Market { lots, candidates, fare: network.fare(), least_step }
 }
 
 pub fn Market.open_count(self) -> Int { @lots.count(lot => lot.status == :open) }

@@ -8,6 +8,7 @@ import ./trips { Duty, Leg, Role, Trip }
 pub type Network {
   pub readonly flights: List<Flight>,
   pub readonly rules: Rules,
+  pub surcharge: F64 = 0.0,  // The cents that the search adds to each night and ride.
   duty_limits: List<Int>,
   feeders: List<Feeders>,
   by_arrival: List<Int>,  // Sorted by airport and time, so that each flight's feeders are a run.
@@ -150,3 +151,22 @@ pub fn Network.trip(self, route: [Step]) -> Trip {
 }
 
 pub fn Network.cost(self, route: [Step]) -> Money { pay.cost(@trip(route), @rules).total() }
+
+// Of two ways to work the same flights, the one with the lower score is better. That's the cheaper,
+// or else the one with fewer nights and rides.
+pub fn Network.score(self, routes: [Route]) -> (i128, Int) {
+  costs = routes.map(route => pay.cost(@trip(route), @rules))
+  (costs.sum(cost => i128(cost.total().units)), costs.sum(cost => cost.nights + cost.rides))
+}
+
+// These are prices as the search sees them, in cents and with the surcharge.
+pub fn Network.fare(self) -> F64 { F64(@rules.expenses.ride.units) + @surcharge }
+
+pub fn Network.room(self, airport: Str) -> F64 {
+  F64(@rules.expenses.hotel_at(airport).units) + @surcharge
+}
+
+pub fn Network.price(self, route: [Step]) -> F64 {
+  cost = pay.cost(@trip(route), @rules)
+  F64(cost.total().units) + @surcharge * F64(cost.nights + cost.rides)
+}

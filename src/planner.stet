@@ -21,14 +21,24 @@ pub fn make_plan(flights: [Flight], rules: Rules) -> (Plan, Map<Flight, Obstacle
     }
   }
 
-  routes = selection.select(network, reserves).map(route => {
-    detours.remove(network, route, budget: network.cost(route))
-      else panic("a selected route is legal")
-  })
-
-  var trips = takeovers.apply(network, routes).map(route => network.trip(route))
+  var trips = best_routes(network, reserves).map(route => network.trip(route))
   trips.sort_by(trip => (trip.first().first().departs, trip.base[..]))
   plan = Plan.of(flights, rules, trips) catch flaw { panic("the search made a bad plan: {flaw}") }
   if plan.uncovered != obstacles.keys() { panic("a flight that had a route was left uncovered") }
   (plan, obstacles)
+}
+
+fn best_routes(network: Network, reserves: [Route]) -> List<Route> {
+  choices = selection.surcharges(network, reserves).map(surcharge => {
+    var surcharged = copy network
+    surcharged.surcharge = surcharge
+    routes = selection.select(surcharged, reserves).map(route => {
+      detours.remove(network, route, budget: network.cost(route))
+        else panic("a selected route is legal")
+    })
+
+    takeovers.apply(network, routes)
+  })
+
+  choices.min_by(routes => network.score(routes)) else panic("there's at least one search")
 }

@@ -88,7 +88,11 @@ pub fn Pricer.new(network: Network, base: Str) -> Pricer {
 }
 
 const bargains_per_arrival = 4
-const least_saving = 1.0
+
+// A bargain has to save a cent, or a part of the surcharge if that's less.
+fn least_saving(network: Network) -> F64 {
+  if network.surcharge > 0.0 { min(network.surcharge / 10.0, 1.0) } else { 1.0 }
+}
 
 // `sleepers` lists, for each flight so far, the partial trips that may lay over after it.
 type Sweep { beam: Beam, trail: Trail<Crew> = Trail.new(), sleepers: List<List<Int>> = [] }
@@ -127,7 +131,9 @@ pub fn Pricer.bargains(
 
     sweep.sleepers.push([])
     for i, partial in kept.first_items(bargains_per_arrival) {
-      if partial.state.net_cost <= -least_saving { found.push(sweep.trail.route(start + i)) }
+      if partial.state.net_cost <= -least_saving(network) {
+        found.push(sweep.trail.route(start + i))
+      }
     }
   }
 
@@ -165,7 +171,7 @@ fn Sweep.gather(edit self, network: Network, base: Str, next: Departure) {
     return @beam.board(network, next, Crew { clocks }, none, begins_duty: true)
   }
 
-  room = F64(network.rules.expenses.hotel_at(airport).units)
+  room = network.room(airport)
   for inbound in network.resting(next.flight) {
     release = network.release(inbound)
     hotel = room * F64(pay.hotel_nights(network.report(next.flight) - release))
@@ -196,7 +202,7 @@ inline fn Beam.board(
   minutes = network.flights[next.flight].minutes()
   release = network.release(next.flight)
   step = Step { flight: next.flight, role: :ride, begins_duty }
-  fare = F64(rules.expenses.ride.units)
+  fare = network.fare()
   rider = Crew { ..crew, duty_riding: crew.duty_riding + minutes, spent: crew.spent + fare }
   @offer(Partial { state: rider.priced(release, rules), step, parent })
 

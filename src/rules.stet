@@ -112,6 +112,12 @@ pub fn Expenses.hotel_at(self, airport: Str) -> Price {
   @hotel_night_at.get(airport) else @hotel_night
 }
 
+// Whether pay, a ride or any room costs nothing.
+pub fn Rules.has_free_price(self) -> Bool {
+  prices = [@pay.per_hour, @expenses.ride, @expenses.hotel_night]
+  prices.has(0) or @expenses.hotel_night_at.values().has(0)
+}
+
 // How many minutes an airport's clocks are ahead of UTC at this minute. The offset that was written
 // in the schedule only stands in for a missing zone.
 pub fn Rules.offset_at(self, airport: Str, minute: Int, written: Offset) -> Int {

@@ -17,6 +17,29 @@ const widest = 16
 fn search_width(flight_count: Int) -> Int { (4_000 / max(flight_count, 1)).clamp(1, widest) }
 fn search_tries(flight_count: Int) -> Int { (1_000 / max(flight_count, 1)).clamp(1, 16) }
 
+// Tuned too. A smaller share of a usual reserve's cost leaves more rides in a large plan.
+const surcharge_per_reserve_cost = 0.01
+const most_flights_to_search_twice = 500
+const most_flights_to_always_search_twice = 50
+
+// The surcharges to search with, one search for each.
+//
+// A surcharge on every night and ride breaks ties in favor of fewer, but it can also outweigh a
+// small saving, so a schedule that can afford it is searched both with and without. A larger one
+// only gets a surcharge if something is free, since its plans seldom tie otherwise.
+pub fn surcharges(network: Network, reserves: [Route]) -> List<F64> {
+  costs = reserves.map(route => network.cost(route).units).filter(cost => cost > 0).sorted()
+  usual = if costs.is_empty() { 1 } else { costs[costs.size / 2] }
+  surcharge = surcharge_per_reserve_cost * F64(usual)
+
+  size = network.flights.size
+  if network.rules.has_free_price() {
+    if size <= most_flights_to_search_twice { [0.0, surcharge] } else { [surcharge] }
+  } else {
+    if size <= most_flights_to_always_search_twice { [0.0, surcharge] } else { [0.0] }
+  }
+}
+
 // Each reserve is a legal route that works one flight. Returns routes that work each of those
 // flights once, and ride no others.
 pub fn select(network: Network, reserves: [Route]) -> List<Route> {
@@ -26,7 +49,7 @@ pub fn select(network: Network, reserves: [Route]) -> List<Route> {
 }
 
 // Awards trips until no flight is open. An award is never taken back, so the first time that no
-// trip is sure, this follows up to `tries` of the rivals to the end, and keeps the cheapest ending.
+// trip is sure, this follows up to `tries` of the rivals to the end, and keeps the best ending.
 fn dive(
   network: Network,
   pricers: [Pricer],
@@ -51,8 +74,8 @@ fn dive(
         awarded + dive(network, pricers, rest, rounds_per_award, tries: 1)
       })
 
-      cheapest = endings.min_by(routes => routes.sum(route => i128(network.cost(route).units)))
-      return chosen + (cheapest else panic("each rival has an ending"))
+      best = endings.min_by(routes => network.score(routes))
+      return chosen + (best else panic("each rival has an ending"))
     }
 
     chosen.append(market.award(network, count))
