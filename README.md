@@ -103,8 +103,9 @@ more than that, and one cost 6.5% more.
 
 Few nights and rides are an aim too, and not a promise. Of 3,000 schedules of 14 flights, at prices
 where many plans tie, all got the cheapest plan, and one had three more nights and rides than it
-needed. Three of 700 flights were within 5% of the fewest. Above 50 flights, the search only works at
-this if pay, rides or a room is free. Up to 500 flights it then runs twice, and takes twice as long.
+needed. Three schedules of 700 flights were within 5% of the fewest. Above 50 flights, ties are only
+sought out if pay, rides or a room costs exactly nothing. A schedule of up to 500 flights is then
+searched twice, and takes about twice as long.
 
 ## What's proved, and what isn't
 **Checked on every run,** before anything is printed. The check is proved to let through just those
@@ -135,8 +136,8 @@ turned into text. They take a zone's offset from UTC as given, and don't rule ou
   schedules of 12 flights, where many flights need three or four duties or a layover of over a day.
   A second search, test/uncoverable.py, confirms each uncovered flight and its reason on 61
   schedules of up to 954 flights.
-- That plans are cheap and have few nights and rides, as above, and that no trip could drop a ride
-  without costing more.
+- That plans are cheap and have few nights and rides, as above, and that where rooms have a price,
+  no trip could drop a ride without costing more.
 - That no crew could take over another's whole trip by moving a layover or dropping a ride, either.
 - That the largest settings don't overflow a cost.
 - Reading the files, the plan's totals, and the printed text. test/audit.py works out each printed
