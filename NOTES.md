@@ -1,23 +1,33 @@
 # Notes
 
 ## Open questions
-None.
+- Should a dropped trip's number be retired for good? New trips are numbered after the file's
+  highest, and the file only holds printed trips. So if the highest is dropped or past, and that run
+  adds none, a later run uses its number again.
+- Is a saved trip bad input if a leg leaves before the last one lands? For now it's dropped, as
+  breaking the minimum connection, and only a jump between airports is a broken journey.
 
 ## Rules that must always hold
-1. Every flight has exactly one working crew or is listed as uncovered, and never both.
+1. Every flight in the period has exactly one working crew or is listed as uncovered, and never both.
 2. Every trip leaves from its own base and returns to it, and each leg leaves from where the last
    one landed.
 3. Every trip meets all the supplied limits, to the minute, by real clocks where airports have zones.
 4. Riding as a passenger counts as duty, and never covers a flight.
 5. Nobody rides on an uncovered flight, since it has no crew to fly it.
-6. A flight is uncovered only if no legal trip can work it.
+6. A flight is uncovered only if no legal new trip can work it, and no kept crew is on it.
 7. A trip's cost follows the pay rules to the cent, and no crew is paid for less than it flies.
 8. Every trip works at least one flight.
 9. Where the airports have zones, the same flights get the same plan in whatever offsets they're
    written.
-10. No trip is printed whose whole work one other crew already rides, and could legally do without
-    raising the plan's cost.
+10. No new trip is printed whose whole work one other crew already rides, and could legally do
+    without raising the plan's cost.
 11. Saving a trip, a night or a ride never leaves a flight uncovered.
+12. A published trip that can still be flown legally keeps its number, its journey and all its work.
+13. Keeping trips never leaves uncovered a flight that the same run without `--keep` covers.
+14. Keeping a plan just saved, with the same schedule, rules and TIME, changes no trip and adds none.
+15. The past doesn't change. No new trip works or rides a past flight, and saved past legs stay as
+    saved and count toward every limit.
+16. Bad input or a failed write leaves the `--save` file untouched.
 
 ## Other rules
 - The schedule doesn't repeat. Flights are dated and flown once, so one near either end of the
@@ -39,9 +49,19 @@ None.
 - A zone's name has to have IANA's own capitals. Old names, such as US/Eastern, are accepted.
 - If an airport's own minimum connection is above `connection.max_minutes`, crews can only lay over
   there.
-- Trips are printed in order of their first departure, and uncovered flights in order of theirs.
+- Trips are printed in order of their first departure, ties by number, and uncovered flights in
+  order of their departure.
 - Two rows with the same flight number, origin and departure time are refused. Years are 1 to 9998.
 - A schedule is refused if it has two columns for one of the five names, in any case of letters.
 - An unknown setting is refused. An airport that the rules name but no flight touches gets a warning.
 - So that costs can't overflow, a setting is at most 100,000 minutes, 100 duties or flights, 100
   percent or a price of 100,000,000. Prices and percents have at most two decimals.
+- Two saved rows are for one flight if they have the same number, origin and instant of departure.
+- A saved file's other columns are ignored, and aren't saved again. Its past trips have to be well
+  formed too.
+- At an airport with no zone, a kept leg goes by the schedule's offset, and a past leg by the saved one.
+- The warnings look at the whole schedule, past or not, and at the past legs of trips under way.
+- If several kept crews could cover a flight that they ride, the work is shared out so that no trip
+  is dropped that could be kept. Cost doesn't decide which crew gets it.
+- A kept crew never moves a layover or drops a ride in order to take over a new trip.
+- A saved file is refused if a trip's number, or one that a new trip needs, is 2^63 or more.
