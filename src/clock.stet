@@ -36,5 +36,12 @@ pub fn local_text(minute: Int, offset: Int) -> Text {
   "{time.date(moment)} {time_of_day.hour.zero_pad(2)}:{time_of_day.minute.zero_pad(2)}"
 }
 
+// The same with its offset, as `parse` reads it.
+pub fn offset_text(minute: Int, offset: Int) -> Text {
+  sign = if offset < 0 { "-" } else { "+" }
+  ahead = length_text(offset.abs()).pad_start(5, '0')
+  "{local_text(minute, offset).replace(" ", "T")}{sign}{ahead}"
+}
+
 // Hours and minutes, as in 31:05.
 pub fn length_text(minutes: Size) -> Text { "{minutes / 60}:{(minutes % 60).zero_pad(2)}" }

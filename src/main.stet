@@ -1,4 +1,4 @@
-// crew-trips FLIGHTS RULES
+// crew-trips FLIGHTS RULES [--save FILE]
 //
 // Reads a schedule and an airline's rules, and prints crew trips that cover the schedule.
 import cli
@@ -7,12 +7,14 @@ import system
 import ./planner
 import ./report
 import ./rules { Rules }
+import ./saved
 import ./schedule { Flight }
 
 // Chains flights into cheap, legal crew trips that start and end at base.
 data Options {
   flights: cli.File,  // CSV with the columns flight, from, to, departs and arrives
   rules: cli.File,    // JSON with the bases, limits and pay rules
+  save: cli.File?,    // also write the trips to this CSV file
 }
 
 Options is cli.Cli { flights as "FLIGHTS", rules as "RULES" }
@@ -33,7 +35,9 @@ fn read_rules(file: cli.File) -> Rules {
   rules.parse(text) catch e { fail BadInput { message: "{file.text()}: {e}" } }
 }
 
-fn run(options: Options) -> Text {
+data Output { printed: Text, csv: Text }
+
+fn run(options: Options) -> Output {
   flights = read_flights(options.flights)
   airline = read_rules(options.rules)
 
@@ -53,16 +57,43 @@ fn run(options: Options) -> Text {
   }
 
   (plan, obstacles) = planner.make_plan(flights, airline)
-  report.write(plan, obstacles)
+  Output { printed: report.write(plan, obstacles), csv: saved.write(plan.trips, airline) }
+}
+
+// The file is replaced last. Were it saved and the output then lost, running again with it would no
+// longer tell which trips had changed.
+fn print_and_save(output: Output, file: cli.File, options: Options) {
+  for input in [options.flights, options.rules] {
+    if io.is_same_file(file.path(), input.path()) {
+      fail BadInput { message: "--save would overwrite {input.text()}" }
+    }
+  }
+
+  io.save_or_print(file.path(), add => {
+    add(output.csv)
+    io.write_stdout(output.printed)
+  })
+}
+
+fn refuse(input: BadInput) -> u8 {
+  io.report(2, "crew-trips: {system.unquoted_line(input.message)}")
 }
 
 fn main() -> u8 {
   options = cli.read<Options>("crew-trips") catch e { return cli.report(e) }
-  output = run(options) catch e {
-    return io.report(2, "crew-trips: {system.unquoted_line(e.message)}")
+  output = run(options) catch e { return refuse(e) }
+  if options.save is some(file) {
+    print_and_save(output, file, options) catch e {
+      return match e {
+        BadInput(input) => refuse(input)
+        io.Error(reason) => io.report(3, "crew-trips: the plan wasn't saved: {reason}")
+      }
+    }
+
+    return 0
   }
 
-  io.with_stdout(print => print(output)) catch e {
+  io.with_stdout(print => print(output.printed)) catch e {
     return io.report(3, "crew-trips: the output is incomplete: {e}")
   }
 

@@ -1,5 +1,5 @@
 // These tests run the real main on a simulated machine.
-import server/scenarios { CommandResult, run_command, write_file }
+import server/scenarios { CommandResult, read_file, run_command, write_file }
 
 const example_flights: Str = embed "../examples/flights.csv"
 const example_rules: Str = embed "../examples/rules.json"
@@ -334,4 +334,115 @@ test "crews sleep at home, though rooms are free" with scenarios {
     """
 
   expect_result(rows, salaried_rules().replace("450", "0"), printed(plan))
+}
+
+const plain_rules = `
+  {
+    "bases": ["AMS"],
+    "connection": {"min_minutes": 30, "max_minutes": 240},
+    "duty": {"report_minutes": 60, "release_minutes": 15, "max_minutes": 780},
+    "rest": {"min_minutes": 600},
+    "trip": {"max_minutes": 5760, "max_duties": 4},
+    "pay": {"per_hour": 300, "ride_percent": 50, "min_minutes_per_duty": 240},
+    "expenses": {"hotel_night": 450, "ride": 200}
+  }
+  `
+
+const march_flights = """
+  D1,AMS,CPH,2027-03-01T07:00+01:00,2027-03-01T08:20+01:00
+  D2,CPH,AMS,2027-03-01T09:00+01:00,2027-03-01T10:20+01:00
+  A1,AMS,MAD,2027-03-01T11:00+01:00,2027-03-01T13:30+01:00
+  A2,MAD,AMS,2027-03-02T08:00+01:00,2027-03-02T10:30+01:00
+  B1,AMS,OSL,2027-03-02T11:30+01:00,2027-03-02T13:15+01:00
+  B2,OSL,AMS,2027-03-02T14:00+01:00,2027-03-02T15:45+01:00
+  B4,OSL,AMS,2027-03-02T16:00+01:00,2027-03-02T17:45+01:00
+  C1,AMS,CPH,2027-03-03T09:00+01:00,2027-03-03T10:20+01:00
+  C2,CPH,AMS,2027-03-03T11:00+01:00,2027-03-03T12:20+01:00
+  C4,CPH,AMS,2027-03-03T13:00+01:00,2027-03-03T14:20+01:00
+  """
+
+fn march_row(number: Str) -> Text {
+  row = march_flights.lines().first_where(line => line.starts_with(number))
+    else panic("that isn't one of March's flights")
+  "{row}\n"
+}
+
+// Runs a scene with a schedule of some of those flights, given as in "A1 A2".
+fn with_march(numbers: Str, settings: Str, scene: fn()) {
+  with_example(() => {
+    rows = numbers.words().map(number => march_row(number)).join("")
+    write_file("flights.csv", "flight,from,to,departs,arrives\n{rows}")
+    write_file("rules.json", settings)
+    scene()
+  })
+}
+
+// A saved plan, from legs that are given as in "1,1,work,A1 1,2,work,A2".
+fn plan_csv(legs: Str) -> Text {
+  rows = legs.words().map(leg => "{leg[..leg.size - 2]}{march_row(leg[leg.size - 2..])}").join("")
+  "trip,duty,role,flight,from,to,departs,arrives\n{rows}"
+}
+
+fn plan_with(options: Str) -> CommandResult { run_command("flights.csv rules.json {options}") }
+
+const madrid_trip = "1,1,work,A1 1,2,work,A2 1,2,work,B1 1,2,work,B2"
+
+test "the printed trips are saved" with scenarios {
+  plan = """
+    Trip 1 from AMS: 2 duties, 30:00 away, cost 3,450.00
+      Duty 1: report 2027-03-01 10:00, release 2027-03-01 13:45, 3:45 on duty, 2:30 flying
+        work  A1  AMS 2027-03-01 11:00  MAD 2027-03-01 13:30  2:30
+      Layover in MAD: 17:15 rest, 1 hotel night
+      Duty 2: report 2027-03-02 07:00, release 2027-03-02 16:00, 9:00 on duty, 6:00 flying
+        work  A2  MAD 2027-03-02 08:00  AMS 2027-03-02 10:30  2:30
+        work  B1  AMS 2027-03-02 11:30  OSL 2027-03-02 13:15  1:45
+        work  B2  OSL 2027-03-02 14:00  AMS 2027-03-02 15:45  1:45
+      Pay 3,000.00 for 10:00, allowance 0.00, hotels 450.00, rides 0.00
+
+    Trip 2 from AMS: 1 duty, 4:35 away, cost 1,200.00
+      Duty 1: report 2027-03-03 08:00, release 2027-03-03 12:35, 4:35 on duty, 2:40 flying
+        work  C1  AMS 2027-03-03 09:00  CPH 2027-03-03 10:20  1:20
+        work  C2  CPH 2027-03-03 11:00  AMS 2027-03-03 12:20  1:20
+      Pay 1,200.00 for 4:00, allowance 0.00, hotels 0.00, rides 0.00
+
+    6 of 6 flights covered by 2 trips, with 1 hotel night and 0 rides
+    Total cost 4,650.00: pay 4,200.00, allowance 0.00, hotels 450.00, rides 0.00
+    """
+
+  with_march("A1 A2 B1 B2 C1 C2", plain_rules, () => {
+    expect plan_with("--save plan.csv") == printed(plan)
+    expect read_file("plan.csv") == plan_csv("{madrid_trip} 2,1,work,C1 2,1,work,C2")
+  })
+}
+
+test "bad input leaves the saved file alone, and an input is never saved over" with scenarios {
+  with_example(() => {
+    for input in ["flights.csv", "rules.json"] {
+      expect plan_with("--save ./{input}") == refused("--save would overwrite {input}")
+    }
+
+    expect read_file("flights.csv") == example_flights and read_file("rules.json") == example_rules
+
+    write_file("plan.csv", "old")
+    write_file("rules.json", "")
+    expect plan_with("--save plan.csv").exit_code == 2 and read_file("plan.csv") == "old"
+  })
+}
+
+test "a failed write exits with 3, and leaves the saved file alone" with scenarios {
+  with_example(() => {
+    result = plan_with("--save missing/plan.csv")
+    expect result.exit_code == 3 and result.stdout == ""
+
+    write_file("plan.csv", "old")
+    scenarios.set_disk_fault(:full)
+    expect plan_with("--save plan.csv").exit_code == 3 and read_file("plan.csv") == "old"
+  })
+}
+
+test "a save is all or nothing, whatever fails" with scenarios {
+  with_march("A1 A2", plain_rules, () => {
+    write_file("plan.csv", "old")
+    scenarios.check_all_or_nothing("flights.csv rules.json --save plan.csv")
+  })
 }

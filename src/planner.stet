@@ -23,6 +23,7 @@ pub fn make_plan(flights: [Flight], rules: Rules) -> (Plan, Map<Flight, Obstacle
 
   var trips = best_routes(network, reserves).map(route => network.trip(route))
   trips.sort_by(trip => (trip.first().first().departs, trip.base[..]))
+  for i, edit trip in trips { trip.number = i + 1 }
   plan = Plan.of(flights, rules, trips) catch flaw { panic("the search made a bad plan: {flaw}") }
   if plan.uncovered != obstacles.keys() { panic("a flight that had a route was left uncovered") }
   (plan, obstacles)

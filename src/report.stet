@@ -10,7 +10,7 @@ import ./trips { Duty, Trip }
 
 pub fn write(plan: Plan, obstacles: Map<Flight, Obstacle>) -> Text {
   var out = ""
-  for i, trip in plan.trips { out.add("{trip_text(i + 1, trip, plan.rules)}\n") }
+  for trip in plan.trips { out.add("{trip_text(trip, plan.rules)}\n") }
   if not plan.uncovered.is_empty() {
     rows = plan.uncovered.map(flight => {
       obstacle = obstacles.get(flight) else panic("only a flight with an obstacle is uncovered")
@@ -23,11 +23,12 @@ pub fn write(plan: Plan, obstacles: Map<Flight, Obstacle>) -> Text {
   out + summary(plan)
 }
 
-fn trip_text(number: Int, trip: Trip, rules: Rules) -> Text {
+fn trip_text(trip: Trip, rules: Rules) -> Text {
   cost = pay.cost(trip, rules)
   duties = trip.duties.size.with_noun("duty", "duties")
   away = length_text(trip.minutes_away(rules))
-  var out = "Trip {number} from {trip.base}: {duties}, {away} away, cost {money(cost.total())}\n"
+  name = "Trip {trip.number}"
+  var out = "{name} from {trip.base}: {duties}, {away} away, cost {money(cost.total())}\n"
   for i, duty in trip.duties {
     if i > 0 {
       rest = trip.duties[i - 1].rest_before(duty, rules)

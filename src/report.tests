@@ -5,7 +5,8 @@ test "a report has each trip's duties, layovers and cost, and then the uncovered
   back = work("LHR", "AMS", at(0, 1000), 70)
   morning = work("LHR", "AMS", at(1, 700), 60)
   stranded = Flight { ..flight("AMS", "OSL", at(1, 2300), 120), number: "A\nB", to_offset: 60 }
-  trips = [trip([[out, back]]), trip([[ride("AMS", "LHR", at(0, 800), 60)], [morning]])]
+  var trips = [trip([[out, back]]), trip([[ride("AMS", "LHR", at(0, 800), 60)], [morning]])]
+  (trips[0].number, trips[1].number) = (1, 2)
   plan = Plan.of([out.flight, back.flight, morning.flight, stranded], usual_rules(), trips)
 
   expect write(plan, Map.of_pairs([(stranded, Obstacle.no_way_home)])) == """

@@ -6,7 +6,12 @@ pub type Role = work | ride
 
 pub data Leg { flight: Flight, role: Role }
 pub data Duty { legs: List<Leg> } where legs.size > 0
-pub data Trip { base: Airport, duties: List<Duty> } where duties.size > 0
+
+pub data Trip {
+  base: Airport,
+  duties: List<Duty>,
+  number: Int = 0,  // A new trip gets its number once the search is over.
+} where duties.size > 0
 
 pub fn Duty.first(self) -> read Flight { @legs[0].flight }
 pub fn Duty.last(self) -> read Flight { @legs[@legs.size - 1].flight }
@@ -60,5 +65,5 @@ pub fn Trip.taking_over(self, other: Trip) -> Trip {
     }),
   })
 
-  Trip { base: @base, duties }
+  Trip { ..self, duties }
 }

@@ -25,4 +25,14 @@ code=0
 test "$code" = 141
 test ! -s err
 
+# A plan that nobody saw isn't saved.
+mkdir plans
+echo old > plans/plan.csv
+code=0
+"$PROGRAM" "$examples/flights.csv" "$examples/rules.json" --save plans/plan.csv >&4 2> err || code=$?
+test "$code" = 3
+grep -q "wasn't saved" err
+test "$(cat plans/plan.csv)" = old
+test "$(ls -A plans)" = plan.csv
+
 "$PROGRAM" --help | grep -q usage
