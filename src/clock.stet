@@ -9,6 +9,8 @@ pub type Minute = Int where -5_000_000_000 <= it <= 5_000_000_000
 // How many minutes local clocks are ahead of UTC.
 pub type Offset = time.Offset
 
+pub const expected = "must be a time with its offset from UTC, as in 2027-03-01T06:30+01:00"
+
 // Reads a time such as 2027-03-01T06:30+01:00 or 2027-03-01 05:30:00Z. It has to have an offset,
 // because a guess at one would make duties and rests look longer or shorter than they are.
 pub fn parse(text: Str) -> (Minute, Offset)? {

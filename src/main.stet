@@ -1,9 +1,11 @@
-// crew-trips FLIGHTS RULES [--save FILE]
+// crew-trips FLIGHTS RULES [--save FILE] [--from TIME]
 //
 // Reads a schedule and an airline's rules, and prints crew trips that cover the schedule.
 import cli
 import io
 import system
+import ./clock
+import ./period { Period }
 import ./planner
 import ./report
 import ./rules { Rules }
@@ -15,9 +17,12 @@ data Options {
   flights: cli.File,  // CSV with the columns flight, from, to, departs and arrives
   rules: cli.File,    // JSON with the bases, limits and pay rules
   save: cli.File?,    // also write the trips to this CSV file
+  from: Text?,        // take whatever departs before this time as past
 }
 
-Options is cli.Cli { flights as "FLIGHTS", rules as "RULES" }
+Options is cli.Cli {
+  flights as "FLIGHTS", rules as "RULES", from as "--from TIME"
+}
 
 data BadInput { message: Text }
 
@@ -35,9 +40,16 @@ fn read_rules(file: cli.File) -> Rules {
   rules.parse(text) catch e { fail BadInput { message: "{file.text()}: {e}" } }
 }
 
+fn read_period(from: Text?) -> Period {
+  time = from else return Period {}
+  (start, _) = clock.parse(time.trim()) else fail BadInput { message: "--from {clock.expected}" }
+  Period { start }
+}
+
 data Output { printed: Text, csv: Text }
 
 fn run(options: Options) -> Output {
+  period = read_period(options.from)
   flights = read_flights(options.flights)
   airline = read_rules(options.rules)
 
@@ -56,7 +68,7 @@ fn run(options: Options) -> Output {
     )
   }
 
-  (plan, obstacles) = planner.make_plan(flights, airline)
+  (plan, obstacles) = planner.make_plan(flights, airline, period)
   Output { printed: report.write(plan, obstacles), csv: saved.write(plan.trips, airline) }
 }
 

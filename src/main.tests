@@ -367,11 +367,15 @@ fn march_row(number: Str) -> Text {
   "{row}\n"
 }
 
-// Runs a scene with a schedule of some of those flights, given as in "A1 A2".
+// Schedules some of those flights, given as in "A1 A2".
+fn write_march(numbers: Str) {
+  rows = numbers.words().map(number => march_row(number)).join("")
+  write_file("flights.csv", "flight,from,to,departs,arrives\n{rows}")
+}
+
 fn with_march(numbers: Str, settings: Str, scene: fn()) {
   with_example(() => {
-    rows = numbers.words().map(number => march_row(number)).join("")
-    write_file("flights.csv", "flight,from,to,departs,arrives\n{rows}")
+    write_march(numbers)
     write_file("rules.json", settings)
     scene()
   })
@@ -444,5 +448,29 @@ test "a save is all or nothing, whatever fails" with scenarios {
   with_march("A1 A2", plain_rules, () => {
     write_file("plan.csv", "old")
     scenarios.check_all_or_nothing("flights.csv rules.json --save plan.csv")
+  })
+}
+
+// A crew reports for B1 at 10:30, and B4's crew has to ride it.
+test "past flights might as well not be in the schedule" with scenarios {
+  (from, left, covered) = each(
+    ("2027-03-02T11:30+01:00", "B1 B2 B4", "3 of 3"),
+    ("2027-03-02T10:30Z", "B1 B2 B4", "3 of 3"),
+    ("2027-03-02T10:31Z", "B2 B4", "0 of 2"),
+    ("9998-12-31T00:00Z", "", "0 of 0"),
+  )
+
+  with_march("A1 A2 B1 B2 B4", plain_rules, () => {
+    result = plan_with("--from {from}")
+    expect result.stdout.contains("{covered} flights covered")
+    write_march(left)
+    expect result.stdout == plan_example().stdout
+  })
+}
+
+test "the period's start needs an offset" with scenarios {
+  with_example(() => {
+    expect plan_with("--from 2027-03-02T11:30")
+      == refused("--from must be a time with its offset from UTC, as in 2027-03-01T06:30+01:00")
   })
 }

@@ -1,6 +1,7 @@
 // Turns a schedule into a checked plan.
 import ./detours
 import ./network { Network, Route }
+import ./period { Period }
 import ./plans { Plan }
 import ./reach { Obstacle }
 import ./rules { Rules }
@@ -9,9 +10,15 @@ import ./selection
 import ./takeovers
 
 // The flights have to be in order of departure. Also returns why each uncovered one is uncovered.
-pub fn make_plan(flights: [Flight], rules: Rules) -> (Plan, Map<Flight, Obstacle>) {
-  claim result.0.flights == flights and identical(result.0.rules, rules)
+pub fn make_plan(
+  scheduled: [Flight],
+  rules: Rules,
+  period: Period = Period {},
+) -> (Plan, Map<Flight, Obstacle>) {
+  claim result.0.flights == scheduled.filter(flight => not period.is_past(flight))
+  claim identical(result.0.rules, rules)
 
+  flights = scheduled.filter(flight => not period.is_past(flight))
   network = Network(flights, rules)
   var reserves = List<Route>(), obstacles = Map<Flight, Obstacle>()
   for i, finding in reach.survey(network) {

@@ -102,9 +102,7 @@ fn bad_airport(line: Int, column: Str) -> BadSchedule {
   bad_line(line, "{column} must be a code of capital letters and digits")
 }
 
-fn bad_time(line: Int, column: Str) -> BadSchedule {
-  bad_line(line, "{column} must be a time with its offset from UTC, as in 2027-03-01T06:30+01:00")
-}
+fn bad_time(line: Int, column: Str) -> BadSchedule { bad_line(line, "{column} {clock.expected}") }
 
 fn bad_line(line: Int, problem: Str) -> BadSchedule {
   BadSchedule { message: "line {line}: {problem}" }

@@ -1,0 +1,10 @@
+// The time that's being planned. Whatever departs before it is past.
+import ./clock { Minute }
+import ./schedule { Flight }
+
+// If it has no start, nothing is past.
+pub data Period { start: Minute? = none }
+
+pub fn Period.is_past(self, flight: Flight) -> Bool {
+  @start is some(start) and flight.departs < start
+}
