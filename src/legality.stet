@@ -4,50 +4,99 @@ import ./rules { Rules, reports_in }
 import ./schedule { Flight }
 import ./trips { Duty, Trip }
 
+// The settings that a trip can break, and their names in the rules.
+pub table Setting   | path: Str {
+  bases             | "bases"
+  min_connection    | "connection.min_minutes"
+  min_connection_at | "connection.min_minutes_at"
+  max_connection    | "connection.max_minutes"
+  duty_length       | "duty.max_minutes"
+  shorter_duty      | "duty.shorter"
+  duty_flying       | "duty.max_flying_minutes"
+  duty_flights      | "duty.max_flights"
+  min_rest          | "rest.min_minutes"
+  max_rest          | "rest.max_minutes"
+  rest_after_duty   | "rest.at_least_previous_duty"
+  trip_length       | "trip.max_minutes"
+  trip_duties       | "trip.max_duties"
+  trip_flying       | "trip.max_flying_minutes"
+}
+
 pub fn is_legal(trip: Trip, rules: Rules) -> Bool {
   claim result == (is_round_trip(trip, rules) and meets_limits(trip, rules))
 
-  if not rules.bases.has(trip.base) { return false }
   if trip.first().first().from != trip.base or trip.last().last().to != trip.base { return false }
-  if not trip.duties.all(duty => is_legal_duty(duty, rules)) { return false }
+  if not trip.duties.all(duty => is_unbroken(duty)) { return false }
   for i in 1..trip.duties.size {
-    if not is_legal_layover(trip.duties[i - 1], trip.duties[i], trip.base, rules) { return false }
+    airport = trip.duties[i - 1].last().to
+    if airport != trip.duties[i].first().from or airport == trip.base { return false }
   }
 
-  trip.duties.size <= rules.trip.max_duties
-    and trip.minutes_away(rules) <= rules.trip.max_minutes
-    and is_within(trip.leg_minutes(:work), rules.trip.max_flying_minutes)
+  broken_setting(trip, rules) is none
 }
 
-fn is_legal_duty(duty: Duty, rules: Rules) -> Bool {
-  claim result == (has_no_jump(duty) and duty_meets_limits(duty, rules))
+fn is_unbroken(duty: Duty) -> Bool {
+  claim result == has_no_jump(duty)
+
+  for i in 1..duty.legs.size {
+    if duty.legs[i - 1].flight.to != duty.legs[i].flight.from { return false }
+  }
+
+  true
+}
+
+// Returns one of the settings that a trip breaks.
+pub fn broken_setting(trip: Trip, rules: Rules) -> Setting? {
+  claim (result is none) == (rules.bases.has(trip.base) and meets_limits(trip, rules))
+
+  if not rules.bases.has(trip.base) { return :bases }
+  for duty in trip.duties {
+    if broken_by_duty(duty, rules) is some(setting) { return setting }
+  }
+
+  for i in 1..trip.duties.size {
+    broken = broken_by_layover(trip.duties[i - 1], trip.duties[i], rules)
+    if broken is not none { return broken }
+  }
+
+  if trip.duties.size > rules.trip.max_duties { return :trip_duties }
+  if trip.minutes_away(rules) > rules.trip.max_minutes { return :trip_length }
+  if not is_within(trip.leg_minutes(:work), rules.trip.max_flying_minutes) { return :trip_flying }
+  none
+}
+
+fn broken_by_duty(duty: Duty, rules: Rules) -> Setting? {
+  claim (result is none) == duty_meets_limits(duty, rules)
 
   for i in 1..duty.legs.size {
     inbound = duty.legs[i - 1].flight
     outbound = duty.legs[i].flight
-    if not connects(inbound, outbound, rules) { return false }
+    if broken_by_connection(inbound, outbound, rules) is some(setting) { return setting }
     if not is_within(outbound.departs - inbound.arrives, rules.connection.max_minutes) {
-      return false
+      return :max_connection
     }
   }
 
-  duty.minutes(rules) <= rules.max_duty_from(duty.first())
-    and is_within(duty.leg_minutes(:work), rules.duty.max_flying_minutes)
-    and is_within(duty.leg_count(:work), rules.duty.max_flights)
+  if duty.minutes(rules) > rules.duty.max_minutes { return :duty_length }
+  if duty.minutes(rules) > rules.max_duty_from(duty.first()) { return :shorter_duty }
+  if not is_within(duty.leg_minutes(:work), rules.duty.max_flying_minutes) { return :duty_flying }
+  if not is_within(duty.leg_count(:work), rules.duty.max_flights) { return :duty_flights }
+  none
 }
 
-fn is_legal_layover(before: Duty, after: Duty, base: Str, rules: Rules) -> Bool {
+fn broken_by_layover(before: Duty, after: Duty, rules: Rules) -> Setting? {
+  claim (result is none) == rest_meets_limits(before, after, rules)
+
   rest = before.rest_before(after, rules)
-  connects(before.last(), after.first(), rules)
-    and before.last().to != base
-    and rest >= rules.rest.min_minutes
-    and is_within(rest, rules.rest.max_minutes)
-    and (rest >= before.minutes(rules) or not rules.rest.at_least_previous_duty)
+  if rest < rules.rest.min_minutes { return :min_rest }
+  if not is_within(rest, rules.rest.max_minutes) { return :max_rest }
+  if rules.rest.at_least_previous_duty and rest < before.minutes(rules) { return :rest_after_duty }
+  broken_by_connection(before.last(), after.first(), rules)
 }
 
-fn connects(inbound: Flight, outbound: Flight, rules: Rules) -> Bool {
-  inbound.to == outbound.from
-    and outbound.departs - inbound.arrives >= rules.connection.min_at(inbound.to)
+fn broken_by_connection(inbound: Flight, outbound: Flight, rules: Rules) -> Setting? {
+  if outbound.departs - inbound.arrives >= rules.connection.min_at(inbound.to) { return none }
+  if rules.connection.min_minutes_at.has(inbound.to) { :min_connection_at } else { :min_connection }
 }
 
 pub fn is_within(amount: Int, limit: Int?) -> Bool { limit is not some(most) or amount <= most }
