@@ -22,6 +22,9 @@ pub data Flight {
 
 pub fn Flight.minutes(self) -> Int { @arrives - @departs }
 
+// Two rows are for one flight if they agree on this.
+pub fn Flight.identity(self) -> (Text, Text, Int) { (@number, @from, @departs) }
+
 pub data BadSchedule { message: Text }
 
 // Where each column is.
@@ -29,19 +32,34 @@ data Columns { flight: Int, from: Int, to: Int, departs: Int, arrives: Int }
 
 // Returns the flights in order of departure, whatever the order of the rows.
 pub fn parse(text: Str) -> List<Flight> {
-  var flights = read_rows(text) catch e {
-    fail match e {
-      BadSchedule(problem) => problem
-      csv.ParseError(problem) => BadSchedule { message: "{problem}" }
+  var flights = List<Flight>(), first_lines = Map<(Text, Text, Int), Int>()
+  each_row(text, [], row => {
+    first_line = first_lines.get_or_insert(row.flight.identity(), row.line)
+    if first_line != row.line {
+      fail bad_line(row.line, "this flight is already on line {first_line}")
     }
-  }
+
+    flights.push(row.flight)
+  })
 
   flights.sort_by(flight => (flight.departs, flight.number[..], flight.from[..]))
   flights
 }
 
+pub data Row { line: Int, flight: Flight, extra_cells: List<Text> }
+
+// Reads any CSV that has a flight's columns, and these extra ones.
+pub fn each_row(text: Str, extra_names: [Text], handle: fn(Row) fails BadSchedule) {
+  read_rows(text, extra_names, handle) catch e {
+    fail match e {
+      BadSchedule(problem) => problem
+      csv.ParseError(problem) => BadSchedule { message: "{problem}" }
+    }
+  }
+}
+
 // The header is read here because csv.named_reader refuses any repeated name, even an unused one.
-fn read_rows(text: Str) -> List<Flight> {
+fn read_rows(text: Str, extra_names: [Text], handle: fn(Row) fails BadSchedule) {
   var reader = csv.reader(text, ',')
   names: List<Text> = if reader.next() {
     reader.row.map(name => name.trim().lower_ascii())
@@ -57,23 +75,16 @@ fn read_rows(text: Str) -> List<Flight> {
     arrives: find_column(names, "arrives", reader.line),
   }
 
-  var flights = List<Flight>(), first_lines = Map<(Text, Text, Int), Int>()
+  extra_columns = extra_names.map(name => find_column(names, name, reader.line))
   while reader.next() {
     if reader.row.size != names.size {
       fail bad_line(reader.line, "the row has a different number of cells than the header")
     }
 
     flight = read_flight(reader.row, columns, reader.line)
-    first_line =
-      first_lines.get_or_insert((flight.number, flight.from, flight.departs), reader.line)
-    if first_line != reader.line {
-      fail bad_line(reader.line, "this flight is already on line {first_line}")
-    }
-
-    flights.push(flight)
+    extra_cells: List<Text> = extra_columns.map(column => reader.row[column].trim())
+    handle(Row { line: reader.line, flight, extra_cells })
   }
-
-  flights
 }
 
 fn find_column(names: [Text], name: Str, line: Int) -> Int {
@@ -104,6 +115,6 @@ fn bad_airport(line: Int, column: Str) -> BadSchedule {
 
 fn bad_time(line: Int, column: Str) -> BadSchedule { bad_line(line, "{column} {clock.expected}") }
 
-fn bad_line(line: Int, problem: Str) -> BadSchedule {
+pub fn bad_line(line: Int, problem: Str) -> BadSchedule {
   BadSchedule { message: "line {line}: {problem}" }
 }
