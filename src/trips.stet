@@ -7,10 +7,19 @@ pub type Role = work | ride
 pub data Leg { flight: Flight, role: Role }
 pub data Duty { legs: List<Leg> } where legs.size > 0
 
+// Whether a trip was published already, and if so, whether it now works flights that it was to
+// ride.
+pub table Status | label: Str {
+  new            | "new"
+  kept           | "kept"
+  more_work      | "more work"
+}
+
 pub data Trip {
   base: Airport,
   duties: List<Duty>,
   number: Int = 0,  // A new trip gets its number once the search is over.
+  status: Status = :new,
 } where duties.size > 0
 
 pub fn Duty.first(self) -> read Flight { @legs[0].flight }
@@ -42,6 +51,12 @@ pub fn Trip.minutes_away(self, rules: Rules) -> Int {
 pub fn Trip.leg_count(self, role: Role) -> Int { @duties.sum(duty => duty.leg_count(role)) }
 pub fn Trip.leg_minutes(self, role: Role) -> Int { @duties.sum(duty => duty.leg_minutes(role)) }
 
+pub fn Trip.legs(self) -> List<Leg> { @duties.flat_map(duty => duty.legs) }
+
+pub fn Trip.flights(self, role: Role) -> List<Flight> {
+  @legs().filter(leg => leg.role == role).map(leg => leg.flight)
+}
+
 pub fn Trip.has(self, flight: Flight, role: Role) -> Bool {
   @duties.any(duty => duty.legs.any(leg => leg.role == role and leg.flight == flight))
 }
@@ -66,4 +81,17 @@ pub fn Trip.taking_over(self, other: Trip) -> Trip {
   })
 
   Trip { ..self, duties }
+}
+
+// The same journey, in which a kept crew works a flight that it was to ride.
+pub fn Trip.working(self, flight: Flight) -> Trip {
+  duties = @duties.map(duty => Duty {
+    legs: duty.legs.map(leg => if leg.flight == flight {
+      Leg { flight, role: :work }
+    } else {
+      leg
+    }),
+  })
+
+  Trip { ..self, duties, status: :more_work }
 }

@@ -1,0 +1,104 @@
+// Decides which published trips can still be flown.
+import ./legality
+import ./period { Period }
+import ./rules { Rules }
+import ./schedule { Flight }
+import ./trips { Trip }
+
+// A saved leg may be written in any offsets. This gives it those of its flight in the schedule, so
+// that the two are equal. A past leg stays as it was saved.
+pub fn match_schedule(saved: [Trip], flights: [Flight], period: Period) -> List<Trip> {
+  scheduled = Map.of(flights, flight => (in_utc(flight), flight))
+  var trips = copy saved
+  for edit trip in trips {
+    for edit duty in trip.duties {
+      for edit leg in duty.legs {
+        if period.is_past(leg.flight) { continue }
+        if scheduled.get(in_utc(leg.flight)) is some(flight) { leg.flight = flight }
+      }
+    }
+  }
+
+  trips
+}
+
+fn in_utc(flight: Flight) -> Flight { Flight { ..flight, from_offset: 0, to_offset: 0 } }
+
+// Returns every published trip that can be kept. The `stranded` flights are those that no new trip
+// can cover, so a crew can only ride one if a kept crew works it, or takes it on as more work.
+pub fn keep(
+  published: [Trip],
+  flights: [Flight],
+  stranded: [Flight],
+  rules: Rules,
+  period: Period,
+) -> List<Trip> {
+  scheduled = Set.of(flights)
+  legal = published.filter(trip => {
+    trip.legs().all(leg => period.is_past(leg.flight) or scheduled.has(leg.flight))
+      and legality.is_legal(trip, rules)
+  })
+
+  var aboard = Map.of(stranded, flight => (flight, List<Int>()))
+  for crew, trip in legal {
+    for leg in trip.legs() {
+      if edit aboard.get(leg.flight) is some(crews) { crews.push(crew) }
+    }
+  }
+
+  // Once a crew is kept, all its rides are covered, so nobody can need it to work anything else.
+  // That's why keeping one trip never stands in the way of a later one.
+  trips = legal.map(trip => Trip { ..trip, status: :kept })
+  var search = Search { rules, trips, aboard, kept: List.filled(trips.size, none) }
+  for crew, trip in trips {
+    if search.kept[crew] is none { _ = search.accept(Offer { crew, trip }, waiting: []) }
+  }
+
+  search.kept.filter_map(trip => trip)
+}
+
+// A crew is known by its trip's position. `aboard` lists the crews on each stranded flight.
+type Search { rules: Rules, trips: List<Trip>, aboard: Map<Flight, List<Int>>, kept: List<Trip?> }
+
+// A way for a crew to fly its trip.
+data Offer { crew: Int, trip: Trip }
+
+// Keeps a crew as offered, and whichever others it takes to cover its rides and the `waiting`
+// flights. If there's no way to, this changes nothing and returns false.
+fn Search.accept(edit self, offer: Offer, waiting: [Flight]) -> Bool {
+  before = replace(edit @kept[offer.crew], offer.trip)
+  uncovered =
+    Set.of(offer.trip.flights(:ride) + waiting).keys().filter(flight => not @is_covered(flight))
+
+  // The flight with the fewest offers comes first, so that a dead end shows early.
+  choices = uncovered.map(flight => @offers(flight))
+  offers = choices.min_by(choice => choice.size) else return true
+  for next in offers {
+    if @accept(next, uncovered) { return true }
+  }
+
+  @kept[offer.crew] = before
+  false
+}
+
+fn Search.is_covered(self, flight: Flight) -> Bool {
+  crews = @aboard.get(flight) else return true
+  crews.any(crew => @kept[crew] is some(trip) and trip.has(flight, :work))
+}
+
+// The crews that could work a stranded flight. Its published crew has to come first, so that a
+// rider only gets it if that crew can't be kept.
+fn Search.offers(self, flight: Flight) -> List<Offer> {
+  var offers = List<Offer>()
+  for crew in @aboard.get(flight) else panic("only a stranded flight needs offers") {
+    trip = @kept[crew] else @trips[crew]
+    if trip.has(flight, :work) {
+      offers.insert(0, Offer { crew, trip })
+    } else {
+      busier = trip.working(flight)
+      if legality.is_legal(busier, @rules) { offers.push(Offer { crew, trip: busier }) }
+    }
+  }
+
+  offers
+}
