@@ -68,7 +68,10 @@ fn run(options: Options) -> Output {
     )
   }
 
-  (plan, obstacles) = planner.make_plan(flights, airline, period)
+  (plan, obstacles) = planner.make_plan(flights, airline, period) catch e {
+    fail BadInput { message: "trip {e.highest} leaves too few numbers for the new trips" }
+  }
+
   Output { printed: report.write(plan, obstacles), csv: saved.write(plan.trips, airline) }
 }
 

@@ -40,11 +40,12 @@ const candidates_per_flight = 6
 const sure_share = 0.9
 const least_share = 0.01
 
-// Each reserve is a route that works one flight. A flight with no reserve is grounded. Reserves are
-// never thrown out, so an open flight always has a candidate.
-pub fn Market.new(network: Network, reserves: [Route]) -> Market {
+// Each reserve is a route that works one flight. A flight with no reserve is grounded, unless it's
+// `crewed` already. Reserves are never thrown out, so an open flight always has a candidate.
+pub fn Market.new(network: Network, reserves: [Route], crewed: [Int] = []) -> Market {
   candidates = reserves.map(route => Candidate { ..Candidate(network, route), is_reserve: true })
   var lots = List.filled(network.flights.size, Lot { status: :grounded, worth: 0.0 })
+  for flight in crewed { lots[flight].status = :crewed }
   for flight in candidates.flat_map(candidate => candidate.worked) {
     wages = F64(network.rules.pay.per_hour.units) * F64(network.flights[flight].minutes()) / 60.0
     lots[flight] = Lot { status: :open, worth: wages }

@@ -154,9 +154,13 @@ pub fn Network.cost(self, route: [Step]) -> Money { pay.cost(@trip(route), @rule
 
 // Of two ways to work the same flights, the one with the lower score is better. That's the cheaper,
 // or else the one with fewer nights and rides.
-pub fn Network.score(self, routes: [Route]) -> (i128, Int) {
-  costs = routes.map(route => pay.cost(@trip(route), @rules))
+pub fn score_trips(trips: [Trip], rules: Rules) -> (i128, Int) {
+  costs = trips.map(trip => pay.cost(trip, rules))
   (costs.sum(cost => i128(cost.total().units)), costs.sum(cost => cost.nights + cost.rides))
+}
+
+pub fn Network.score(self, routes: [Route]) -> (i128, Int) {
+  score_trips(routes.map(route => @trip(route)), @rules)
 }
 
 // These are prices as the search sees them, in cents and with the surcharge.

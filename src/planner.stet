@@ -1,6 +1,7 @@
 // Turns a schedule into a checked plan.
 import ./detours
-import ./network { Network, Route }
+import ./keeping
+import ./network { Network, Route, score_trips }
 import ./period { Period }
 import ./plans { Plan }
 import ./reach { Obstacle }
@@ -8,45 +9,88 @@ import ./rules { Rules }
 import ./schedule { Flight }
 import ./selection
 import ./takeovers
+import ./trips { Trip }
 
-// The flights have to be in order of departure. Also returns why each uncovered one is uncovered.
+pub data OutOfNumbers { highest: Int }
+
+// The flights have to be in order of departure, and the published trips matched to them. Also
+// returns why each uncovered flight is uncovered.
 pub fn make_plan(
   scheduled: [Flight],
   rules: Rules,
   period: Period = Period {},
+  published: [Trip] = [],
 ) -> (Plan, Map<Flight, Obstacle>) {
-  claim result.0.flights == scheduled.filter(flight => not period.is_past(flight))
-  claim identical(result.0.rules, rules)
+  claim if succeeds {
+    result.0.flights == scheduled.filter(flight => not period.is_past(flight))
+  }
+
+  claim if succeeds {
+    identical(result.0.rules, rules) and result.0.period == period
+  }
+
+  claim if published.is_empty() { succeeds }
 
   flights = scheduled.filter(flight => not period.is_past(flight))
   network = Network(flights, rules)
-  var reserves = List<Route>(), obstacles = Map<Flight, Obstacle>()
-  for i, finding in reach.survey(network) {
+  findings = reach.survey(network)
+  var stranded = List<Flight>()
+  for i, finding in findings {
+    if finding is :blocked(_) { stranded.push(flights[i]) }
+  }
+
+  kept = keeping.keep(published, flights, stranded, rules, period)
+  kept_work = Set.of(kept.flat_map(trip => trip.flights(:work)))
+  var crewed = List<Int>(), reserves = List<Route>(), obstacles = Map<Flight, Obstacle>()
+  for i, finding in findings {
     match finding {
+      _ if kept_work.has(flights[i]) => crewed.push(i)
       :route(route) => reserves.push(route)
       :blocked(obstacle) => obstacles[flights[i]] = obstacle
     }
   }
 
-  var trips = best_routes(network, reserves).map(route => network.trip(route))
-  trips.sort_by(trip => (trip.first().first().departs, trip.base[..]))
-  for i, edit trip in trips { trip.number = i + 1 }
-  plan = Plan.of(flights, rules, trips) catch flaw { panic("the search made a bad plan: {flaw}") }
+  highest = published.map(trip => trip.number).max() else 0
+  trips = numbered(best_trips(network, reserves, crewed, kept), highest)
+  plan = Plan.of(flights, rules, trips, period) catch flaw {
+    panic("the search made a bad plan: {flaw}")
+  }
+
   if plan.uncovered != obstacles.keys() { panic("a flight that had a route was left uncovered") }
   (plan, obstacles)
 }
 
-fn best_routes(network: Network, reserves: [Route]) -> List<Route> {
+// Returns the kept trips, which work the `crewed` flights, and new ones for the reserves' flights.
+fn best_trips(network: Network, reserves: [Route], crewed: [Int], kept: [Trip]) -> List<Trip> {
   choices = selection.surcharges(network, reserves).map(surcharge => {
     var surcharged = copy network
     surcharged.surcharge = surcharge
-    routes = selection.select(surcharged, reserves).map(route => {
+    routes = selection.select(surcharged, reserves, crewed).map(route => {
       detours.remove(network, route, budget: network.cost(route))
         else panic("a selected route is legal")
     })
 
-    takeovers.apply(network, routes)
+    added = takeovers.apply(network, routes).map(route => network.trip(route))
+    takeovers.by_kept_crews(kept, added, network.rules)
   })
 
-  choices.min_by(routes => network.score(routes)) else panic("there's at least one search")
+  choices.min_by(trips => score_trips(trips, network.rules))
+    else panic("there's at least one search")
+}
+
+// Puts the trips in printed order, and numbers the new ones after the highest that was published.
+fn numbered(take unsorted: List<Trip>, highest: Int) -> List<Trip> {
+  claim if highest == 0 { succeeds }
+
+  var trips = unsorted, number = highest
+  trips.sort_by(
+    trip => (trip.first().first().departs, trip.status == :new, trip.number, trip.base[..])
+  )
+  for edit trip in trips {
+    if trip.status != :new { continue }
+    number = number.checked_add(1) else fail OutOfNumbers { highest }
+    trip.number = number
+  }
+
+  trips
 }

@@ -367,3 +367,37 @@ test "700 flights with something free get the cheapest plan, and nearly the fewe
   expect total_cost(plan) == least
   expect (nights + rides) * 100 <= fewest * 105
 }
+
+// Cancels and delays a few flights, and may lower the limits on flying or begin partway through.
+fn disrupted(flights: [Flight], rules: Rules, seed: Int) -> (List<Flight>, Rules, Period) {
+  var rng = random.stream(seed, 1), left = List<Flight>(), stricter = rules
+  for leg in flights {
+    delay = if rng.chance(0.05) { 15 } else { 0 }
+    if rng.chance(0.95) {
+      left.push(Flight { ..leg, departs: leg.departs + delay, arrives: leg.arrives + delay })
+    }
+  }
+
+  if rng.chance(0.25) { stricter.duty.max_flying_minutes = rng.between(150, 300) }
+  if rng.chance(0.25) { stricter.duty.max_flights = rng.between(1, 2) }
+  start = flights[rng.below(flights.size)].departs
+  period = if rng.chance(0.6) { Period { start } } else { Period {} }
+  (left.sorted_by(leg => leg.departs), stricter, period)
+}
+
+test "keeping trips uncovers no flight, and keeping the result changes nothing" {
+  set_time_limit(120s)
+  (flight_count, seeds) = each((16, 200), (60, 5))
+  seed = each(0..seeds)
+  (first_flights, first_rules) = model.airline(each(Draw.all), seed, flight_count)
+  published = make_plan(first_flights, first_rules).0.trips
+  (flights, rules, period) = disrupted(first_flights, first_rules, seed)
+
+  (plan, _) = make_plan(flights, rules, period, published)
+  (afresh, _) = make_plan(flights, rules, period)
+  expect plan.uncovered.all(leg => afresh.uncovered.has(leg))
+  for saved in [plan.trips, afresh.trips] {
+    expect make_plan(flights, rules, period, saved).0.trips
+      == saved.map(trip => Trip { ..trip, status: :kept })
+  }
+}

@@ -73,3 +73,17 @@ test "a trip stays if taking it over would cost a cent more" {
   rules.pay.per_hour = 0
   expect Plan.of(short.map(leg => leg.flight), rules, trips) fails :needless_trip
 }
+
+test "a kept trip is never needless, but its crew may make a new one so" {
+  kept = halves.map(half => Trip { ..half, status: :kept })
+  expect plan_of(kept).trips == kept
+  expect plan_of([kept[0], halves[1]]) fails :needless_trip
+}
+
+test "a past leg needs no flight or crew, and only a kept trip may have one" {
+  period = Period { start: 481 }
+  begun = trip([[Leg { ..out, role: each(:work, :ride) }, back]])
+  expect Plan.of(flights[1..], usual_rules(), [begun], period) fails :backdated_trip
+  expect Plan.of(flights[1..], usual_rules(), [Trip { ..begun, status: :kept }], period).uncovered
+    == [later.flight]
+}

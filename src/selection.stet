@@ -41,11 +41,11 @@ pub fn surcharges(network: Network, reserves: [Route]) -> List<F64> {
 }
 
 // Each reserve is a legal route that works one flight. Returns routes that work each of those
-// flights once, and ride no others.
-pub fn select(network: Network, reserves: [Route]) -> List<Route> {
+// flights once, and ride no others but those that are `crewed` already.
+pub fn select(network: Network, reserves: [Route], crewed: [Int]) -> List<Route> {
   pricers = network.rules.bases.map(base => Pricer(network, base))
   tries = search_tries(network.flights.size)
-  dive(network, pricers, Market(network, reserves), opening_rounds, tries)
+  dive(network, pricers, Market(network, reserves, crewed), opening_rounds, tries)
 }
 
 // Awards trips until no flight is open. An award is never taken back, so the first time that no

@@ -2,6 +2,9 @@
 // leaves some in, since an awarded trip never gets back a flight that it was only going to ride.
 import ./detours
 import ./network { Network, Route, Step, worked }
+import ./plans { can_take_over }
+import ./rules { Rules }
+import ./trips { Trip }
 
 // The routes that this returns work the same flights, and cost no more.
 pub fn apply(network: Network, routes: [Route]) -> List<Route> {
@@ -40,4 +43,23 @@ fn take_over(network: Network, rider: [Step], route: [Step]) -> Route? {
 
   both = rider.map(step => if taken.has(step.flight) { Step { ..step, role: :work } } else { step })
   detours.remove(network, both, budget: network.cost(rider) + network.cost(route))
+}
+
+// Kept crews take over new trips too, but only on the journeys that were published. Returns the
+// kept trips, and then the new ones that are left.
+pub fn by_kept_crews(kept: [Trip], added: [Trip], rules: Rules) -> List<Trip> {
+  var crews = copy kept, left = copy added
+  loop {
+    var needed = List<Trip>()
+    for trip in left {
+      if edit crews.first_where(crew => can_take_over(crew, trip, rules)) is some(rider) {
+        rider = Trip { ..rider.taking_over(trip), status: :more_work }
+      } else {
+        needed.push(trip)
+      }
+    }
+
+    if needed.size == left.size { return crews + left }
+    left = needed
+  }
 }

@@ -1,4 +1,4 @@
-import ./rules { Expenses, PayRules, Rules }
+import ./rules { Expenses, PayRules }
 import ./samples { at, flight, usual_rules }
 
 // Out and back, with time in OSL for either a connection or, if the rules allow, a rest.
