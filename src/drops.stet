@@ -10,7 +10,7 @@ pub type Reason = unscheduled(Flight) | breaks(Setting) | rides_uncovered(Flight
 // Only a trip that was under way has a crew to bring home.
 pub data Dropped { number: Int, reason: Reason, crew_at: Airport? = none }
 
-pub type Flaw = number_reused | trip_changed | dropped_for_nothing
+pub type Flaw = past_trip | number_reused | trip_changed | dropped_for_nothing
 
 pub fn explain(published: [Trip], plan: Plan) -> List<Dropped> {
   // A published trip that can still be flown keeps its number, its journey and all its work.
@@ -22,13 +22,14 @@ pub fn explain(published: [Trip], plan: Plan) -> List<Dropped> {
     }
   }
 
-  // No other trip is called kept, or passes for a published one.
+  // No other trip passes for a published one, and none that's wholly past is kept.
   claim if succeeds {
     every trip in plan.trips {
       if trip.status == :new {
         every before in published { before.number < trip.number }
       } else {
-        any before in published { keeps(trip, before, plan.period) }
+        is_unfinished(trip, plan.period)
+          and any before in published { keeps(trip, before, plan.period) }
       }
     }
   }
@@ -44,6 +45,7 @@ pub fn explain(published: [Trip], plan: Plan) -> List<Dropped> {
   }
 
   for trip in plan.trips {
+    if plan.period.has_passed(trip) { fail Flaw.past_trip }
     if trip.status == :new {
       if published.any(before => before.number >= trip.number) { fail Flaw.number_reused }
     } else if not published.any(before => is_same_trip(trip, before, plan.period)) {

@@ -70,6 +70,9 @@ test "a plan is refused if it drops, renumbers or mislabels a good trip, or chan
   rewritten = [Trip { ..whole, status: :more_work }]
   plan = Plan.of(flights[1..], usual_rules(), rewritten, Period { start: at(0, 900) })
   expect flaw_of([kept(3, [riding(out), onward, home])], plan) == :trip_changed
+
+  tomorrow = Period { start: at(1, 0) }
+  expect flaw_of([whole], Plan.of([], usual_rules(), [whole], tomorrow)) == :past_trip
 }
 
 fn flaw_of(published: [Trip], plan: Plan) -> Flaw? {

@@ -35,7 +35,8 @@ pub fn keep(
 ) -> List<Trip> {
   scheduled = Set.of(flights)
   legal = published.filter(trip => {
-    trip.legs().all(leg => period.is_past(leg.flight) or scheduled.has(leg.flight))
+    not period.has_passed(trip)
+      and trip.legs().all(leg => period.is_past(leg.flight) or scheduled.has(leg.flight))
       and legality.is_legal(trip, rules)
   })
 

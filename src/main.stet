@@ -1,27 +1,35 @@
-// crew-trips FLIGHTS RULES [--save FILE] [--from TIME]
+// crew-trips FLIGHTS RULES [--save FILE] [--keep FILE] [--from TIME]
 //
 // Reads a schedule and an airline's rules, and prints crew trips that cover the schedule.
 import cli
 import io
 import system
 import ./clock
+import ./drops
+import ./keeping
 import ./period { Period }
 import ./planner
 import ./report
 import ./rules { Rules }
 import ./saved
 import ./schedule { Flight }
+import ./trips { Trip }
 
 // Chains flights into cheap, legal crew trips that start and end at base.
 data Options {
   flights: cli.File,  // CSV with the columns flight, from, to, departs and arrives
   rules: cli.File,    // JSON with the bases, limits and pay rules
   save: cli.File?,    // also write the trips to this CSV file
+  keep: cli.File?,    // plan around the trips that were saved in this file
   from: Text?,        // take whatever departs before this time as past
 }
 
 Options is cli.Cli {
-  flights as "FLIGHTS", rules as "RULES", from as "--from TIME"
+  flights as "FLIGHTS",
+  rules as "RULES",
+  save as "--save FILE",
+  keep as "--keep FILE",
+  from as "--from TIME"
 }
 
 data BadInput { message: Text }
@@ -40,19 +48,19 @@ fn read_rules(file: cli.File) -> Rules {
   rules.parse(text) catch e { fail BadInput { message: "{file.text()}: {e}" } }
 }
 
+fn read_published(keep: cli.File?) -> List<Trip> {
+  file = keep else return []
+  text = read_text(file)
+  saved.parse(text) catch e { fail BadInput { message: "{file.text()}: {e.message}" } }
+}
+
 fn read_period(from: Text?) -> Period {
   time = from else return Period {}
   (start, _) = clock.parse(time.trim()) else fail BadInput { message: "--from {clock.expected}" }
   Period { start }
 }
 
-data Output { printed: Text, csv: Text }
-
-fn run(options: Options) -> Output {
-  period = read_period(options.from)
-  flights = read_flights(options.flights)
-  airline = read_rules(options.rules)
-
+fn warn(flights: [Flight], airline: Rules) {
   // A misspelled airport would quietly lose its base, its own connection time or its zone.
   for airport in airline.airports_missing_from(flights) {
     Log.line("crew-trips: warning: the rules name {airport}, but no flight goes to or from it")
@@ -67,12 +75,26 @@ fn run(options: Options) -> Output {
       )
     )
   }
+}
 
-  (plan, obstacles) = planner.make_plan(flights, airline, period) catch e {
+data Output { printed: Text, csv: Text }
+
+fn run(options: Options) -> Output {
+  period = read_period(options.from)
+  flights = read_flights(options.flights)
+  airline = read_rules(options.rules)
+  published = keeping.match_schedule(read_published(options.keep), flights, period)
+
+  unfinished = published.filter(trip => not period.has_passed(trip))
+  warn(flights + unfinished.flat_map(trip => period.past_flights(trip)), airline)
+
+  (plan, obstacles) = planner.make_plan(flights, airline, period, published) catch e {
     fail BadInput { message: "trip {e.highest} leaves too few numbers for the new trips" }
   }
 
-  Output { printed: report.write(plan, obstacles), csv: saved.write(plan.trips, airline) }
+  dropped = drops.explain(published, plan) catch flaw { panic("a published trip was lost: {flaw}") }
+  printed = report.write(plan, obstacles, if options.keep is none { none } else { dropped })
+  Output { printed, csv: saved.write(plan.trips, airline) }
 }
 
 // The file is replaced last. Were it saved and the output then lost, running again with it would no

@@ -1,6 +1,8 @@
 // Writes a plan for people to read. Times are local to their airports.
+import printf
 import unicode
 import ./clock { Offset, length_text }
+import ./drops { Dropped }
 import ./pay { Cost }
 import ./plans { Plan }
 import ./reach { Obstacle }
@@ -8,9 +10,18 @@ import ./rules { Money, Rules }
 import ./schedule { Flight }
 import ./trips { Duty, Trip }
 
-pub fn write(plan: Plan, obstacles: Map<Flight, Obstacle>) -> Text {
+// `dropped` is none if no saved plan was given, and then trips aren't called kept or new.
+pub fn write(plan: Plan, obstacles: Map<Flight, Obstacle>, dropped: List<Dropped>? = none) -> Text {
   var out = ""
-  for trip in plan.trips { out.add("{trip_text(trip, plan.rules)}\n") }
+  for trip in plan.trips {
+    label = if dropped is none { "" } else { " ({trip.status.label})" }
+    out.add("{trip_text("Trip {trip.number}{label}", trip, plan.rules)}\n")
+  }
+
+  if dropped is some(trips) and not trips.is_empty() {
+    out.add("Dropped trips\n{trips.map(trip => dropped_text(trip)).join("")}\n")
+  }
+
   if not plan.uncovered.is_empty() {
     rows = plan.uncovered.map(flight => {
       obstacle = obstacles.get(flight) else panic("only a flight with an obstacle is uncovered")
@@ -20,14 +31,32 @@ pub fn write(plan: Plan, obstacles: Map<Flight, Obstacle>) -> Text {
     out.add("Uncovered flights\n{indented_table("  ", rows)}\n")
   }
 
-  out + summary(plan)
+  out.add(summary(plan))
+  if dropped is some(trips) { out.add(tally(plan, trips.size)) }
+  out
 }
 
-fn trip_text(trip: Trip, rules: Rules) -> Text {
+fn dropped_text(trip: Dropped) -> Text {
+  reason = match trip.reason {
+    :unscheduled(flight) => "{flight.number} isn't scheduled as saved"
+    :breaks(setting) => "it breaks {setting.path}"
+    :rides_uncovered(flight) => "it rides {flight.number}, which is uncovered"
+  }
+
+  crew = if trip.crew_at is some(airport) { "; its crew is at {airport}" } else { "" }
+  "  Trip {trip.number}: {printf.replace_control_chars(reason)}{crew}\n"
+}
+
+fn tally(plan: Plan, dropped: Int) -> Text {
+  added = plan.trips.count(trip => trip.status == :new)
+  kept = plan.trips.size - added
+  "Trips: {kept.with_commas()} kept, {dropped.with_commas()} dropped, {added.with_commas()} new\n"
+}
+
+fn trip_text(name: Str, trip: Trip, rules: Rules) -> Text {
   cost = pay.cost(trip, rules)
   duties = trip.duties.size.with_noun("duty", "duties")
   away = length_text(trip.minutes_away(rules))
-  name = "Trip {trip.number}"
   var out = "{name} from {trip.base}: {duties}, {away} away, cost {money(cost.total())}\n"
   for i, duty in trip.duties {
     if i > 0 {
