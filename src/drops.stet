@@ -69,17 +69,13 @@ fn first_reason(trip: Trip, plan: Plan) -> Reason? {
   claim (result is none) == can_be_flown(trip, plan)
 
   legs = trip.legs()
-  for leg in legs {
-    if plan.period.is_past(leg.flight) { continue }
-    if not plan.flights.has(leg.flight) { return :unscheduled(leg.flight) }
-  }
-
+  missing = legs.first_where(
+    leg => not plan.period.is_past(leg.flight) and not plan.flights.has(leg.flight)
+  )
+  if missing is some(leg) { return :unscheduled(leg.flight) }
   if legality.broken_setting(trip, plan.rules) is some(setting) { return :breaks(setting) }
-  for leg in legs {
-    if leg.role == :ride and plan.uncovered.has(leg.flight) { return :rides_uncovered(leg.flight) }
-  }
-
-  none
+  ride = try legs.first_where(leg => leg.role == :ride and plan.uncovered.has(leg.flight))
+  :rides_uncovered(ride.flight)
 }
 
 fn is_same_trip(trip: Trip, before: Trip, period: Period) -> Bool {
@@ -119,12 +115,12 @@ spec fn is_unfinished(trip: Trip, period: Period) -> Bool {
 }
 
 spec fn can_be_flown(trip: Trip, plan: Plan) -> Bool {
-  plan.rules.bases.has(trip.base) and meets_limits(trip, plan.rules) and every duty in trip.duties {
-    every leg in duty.legs {
+  plan.rules.bases.has(trip.base)
+    and meets_limits(trip, plan.rules)
+    and every leg in trip.duties.flat_map(duty => duty.legs) {
       (if is_to_come(leg.flight, plan.period) { plan.flights.has(leg.flight) })
         and if leg.role == :ride { not plan.uncovered.has(leg.flight) }
     }
-  }
 }
 
 spec fn keeps(trip: Trip, before: Trip, period: Period) -> Bool {

@@ -50,7 +50,9 @@ pub fn broken_setting(trip: Trip, rules: Rules) -> Setting? {
   claim (result is none) == (rules.bases.has(trip.base) and meets_limits(trip, rules))
 
   if not rules.bases.has(trip.base) { return :bases }
-  for duty in trip.duties {
+  for i, duty in trip.duties {
+    invariant every done in trip.duties[..i] { duty_meets_limits(done, rules) }
+
     if broken_by_duty(duty, rules) is some(setting) { return setting }
   }
 
