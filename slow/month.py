@@ -1,11 +1,27 @@
 #!/usr/bin/env python3
-"""Plans and audits a month of 16,208 flights, in a minute or two. PROGRAM is the program."""
+"""Plans, replans and audits a month of 16,208 flights, in a few minutes. PROGRAM is the program."""
 import sys
+import time
 from pathlib import Path
 
 sys.path.insert(0, str(Path(__file__).resolve().parent.parent / "test"))
 from airline import schedule
-from audit import plan_and_audit
+from audit import EXAMPLE_RULES, audit
+from replanning import audit_replan, run
 
-uncovered, _ = plan_and_audit(schedule(aircraft=100, days=30))
+
+def timed(*inputs):
+    began = time.monotonic()
+    return *run(*inputs), time.monotonic() - began
+
+
+month = schedule(aircraft=100, days=30)
+output, published, afresh = timed(month, EXAMPLE_RULES)
+uncovered, _ = audit(month, EXAMPLE_RULES, output)
 assert uncovered == 313, uncovered
+
+rows = month.splitlines(keepends=True)
+changed = "".join(rows[:40] + rows[42:])
+output, saved, again = timed(changed, EXAMPLE_RULES, published)
+audit_replan(changed, EXAMPLE_RULES, published, None, output, saved)
+assert again <= afresh, (again, afresh)

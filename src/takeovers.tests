@@ -1,5 +1,5 @@
 import ./rules { Expenses, PayRules }
-import ./samples { at, flight, usual_rules }
+import ./samples { at, flight, ride, trip, usual_rules, work }
 
 // Out and back, with time in OSL for either a connection or, if the rules allow, a rest.
 fn out_and_back(rules: Rules) -> Network {
@@ -41,4 +41,27 @@ test "a takeover may cost the same, but not a cent more" {
   expect apply(out_and_back(rules), halves) == halves
   rules.pay.per_hour = 0
   expect apply(out_and_back(rules), halves) == [working([0, 1])]
+}
+
+test "a kept crew takes over a new trip, but never moves a layover to do so" {
+  var rules = usual_rules()
+  (rules.rest.min_minutes, rules.expenses.hotel_night) = (120, 100)
+  network = out_and_back(rules)
+  kept = Trip { ..network.trip(halves[0]), number: 7, status: :kept }
+  added = network.trip(halves[1])
+  expect by_kept_crews([kept], [added], rules)
+    == [Trip { ..network.trip(working([0, 1])), number: 7, status: :more_work }]
+
+  rules.duty.max_flights = 1
+  expect by_kept_crews([kept], [added], rules) == [kept, added]
+}
+
+test "a kept crew doesn't take over just part of a new trip" {
+  kept = Trip {
+    ..trip([[ride("AMS", "OSL", 480, 60), work("OSL", "AMS", 600, 60)]]),
+    status: :kept,
+  }
+
+  added = trip([[work("AMS", "OSL", 480, 60), work("OSL", "AMS", 660, 60)]])
+  expect by_kept_crews([kept], [added], usual_rules()) == [kept, added]
 }

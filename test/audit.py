@@ -4,6 +4,7 @@ It follows README.md, and shares nothing with the program. It needs flight numbe
 """
 import csv
 import io
+import itertools
 import json
 import math
 import os
@@ -18,6 +19,10 @@ from zoneinfo import ZoneInfo
 import uncoverable
 
 MOST_FLIGHTS_TO_SURVEY = 1000  # Beyond this, finding what can't be covered takes too long.
+
+# The example's zones are left out, since made-up airlines have offsets of their own.
+EXAMPLE = Path(__file__).resolve().parent.parent / "examples" / "rules.json"
+EXAMPLE_RULES = json.dumps(json.loads(EXAMPLE.read_text()) | {"time_zones": {}})
 
 # What a setting means if it's left out.
 DEFAULTS = {
@@ -166,11 +171,14 @@ def uncovered_lines(flights, rules):
     return {name: f"{cells(flights[name])} {reason}" for name, reason in reasons.items()}
 
 
-def audit(flights_csv, rules_json, output):
-    """Returns how many flights are uncovered, and the total cost in cents."""
+def read_rules(rules_json):
     rules = {"time_zones": {}} | json.loads(rules_json, parse_float=Fraction)
     for section, defaults in DEFAULTS.items():
         rules[section] = defaults | rules[section]
+    return rules
+
+
+def read_flights(flights_csv, rules):
     flights = {row["flight"]: row for row in csv.DictReader(io.StringIO(flights_csv))}
     for flight in flights.values():
         for key, airport, edge, later in [
@@ -181,7 +189,18 @@ def audit(flights_csv, rules_json, output):
             flight[key] = on_clocks(written, airport, rules)
             flight[edge] = on_clocks(written + timedelta(minutes=later), airport, rules)
         flight["minutes"] = minutes(flight["departs"], flight["arrives"])
+    return flights
 
+
+def audit(flights_csv, rules_json, output):
+    """Returns how many flights are uncovered, and the total cost in cents."""
+    rules = read_rules(rules_json)
+    return audit_period(read_flights(flights_csv, rules), {}, rules, itertools.count(1), output)
+
+
+def audit_period(flights, past, rules, numbers, output):
+    """The same for a plan whose trips have these numbers, and may have `past` flights too."""
+    known = flights | past
     *blocks, summary = [
         [" ".join(line.split()) for line in block.splitlines()] for block in output.split("\n\n")
     ]
@@ -191,30 +210,35 @@ def audit(flights_csv, rules_json, output):
     uncovered = [line.split()[0] for line in listed]
     if len(flights) <= MOST_FLIGHTS_TO_SURVEY:
         expected = uncovered_lines(flights, rules)
+        for block in blocks:
+            if block[2].split()[1] in past:  # A crew that's under way needn't be reached.
+                for line in block:
+                    expected.pop(line.split()[1], None)
         assert sorted(listed) == sorted(expected.values()), set(listed) ^ set(expected.values())
 
     legs, totals = {"work": [], "ride": []}, [0, 0, 0, 0]
     openers = [block[2].split()[1] for block in blocks]
-    for number, block in enumerate(blocks, 1):
+    for number, block in zip(numbers, blocks):
         duties = []
         for word, name, *_ in map(str.split, block):
             if word == "Duty":
                 duties.append([])
             elif word in legs:
-                duties[-1].append((word, flights[name]))
+                duties[-1].append((word, known[name]))
                 legs[word].append(name)
         lines, costs = audit_trip(number, duties, rules)
         assert lines == block, (lines, block)
         totals = [a + b for a, b in zip(totals, costs)]
 
-    assert sorted(legs["work"] + uncovered) == sorted(flights)
-    assert set(legs["ride"]) <= set(legs["work"])
+    covered = [name for name in legs["work"] if name not in past]
+    assert sorted(covered + uncovered) == sorted(flights)
+    assert set(legs["ride"]) <= {*covered, *past}
     for names in openers, uncovered:
-        departures = [flights[name]["departs"] for name in names]
+        departures = [known[name]["departs"] for name in names]
         assert departures == sorted(departures), names
     nights = sum(map(int, re.findall(r"rest, (\d+) hotel night", output)))
     assert summary == [
-        f"{len(legs['work']):,} of {noun(len(flights), 'flight')} covered by "
+        f"{len(covered):,} of {noun(len(flights), 'flight')} covered by "
         f"{noun(len(blocks), 'trip')}, with {noun(nights, 'hotel night')} and "
         f"{noun(len(legs['ride']), 'ride')}",
         "Total cost {}: pay {}, allowance {}, hotels {}, rides {}".format(
@@ -233,9 +257,6 @@ def plan(flights_csv, rules_json):
         return subprocess.check_output([os.environ["PROGRAM"], flights, rules], text=True)
 
 
-def plan_and_audit(flights_csv, rules_json=None):
+def plan_and_audit(flights_csv, rules_json=EXAMPLE_RULES):
     """Runs $PROGRAM, by default with the example's rules, and returns what `audit` does."""
-    example = Path(__file__).resolve().parent.parent / "examples" / "rules.json"
-    # The example's zones are left out, since made-up airlines have offsets of their own.
-    rules_json = rules_json or json.dumps(json.loads(example.read_text()) | {"time_zones": {}})
     return audit(flights_csv, rules_json, plan(flights_csv, rules_json))

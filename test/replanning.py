@@ -1,0 +1,151 @@
+#!/usr/bin/env python3
+"""Audits plans that keep published trips, after disruptions and from one period into the next."""
+import csv
+import io
+import json
+import os
+import random
+import re
+import subprocess
+import tempfile
+from collections import Counter
+from datetime import timedelta
+from pathlib import Path
+
+from airline import START, schedule
+from audit import EXAMPLE_RULES, audit_period, audit_trip, read_flights, read_rules
+from other_rules import random_rules
+
+
+def run(flights_csv, rules_json, published=None, start=None):
+    """Returns what $PROGRAM prints, and what it saves."""
+    with tempfile.TemporaryDirectory() as folder:
+        flights, rules, plan = (Path(folder) / name for name in ["flights", "rules", "plan"])
+        flights.write_text(flights_csv)
+        rules.write_text(rules_json)
+        command = [os.environ["PROGRAM"], flights, rules, "--save", plan]
+        if published:
+            plan.write_text(published)
+            command += ["--keep", plan]
+        if start:
+            command += ["--from", start.isoformat()]
+        return subprocess.check_output(command, text=True), plan.read_text()
+
+
+def read_trips(plan_csv):
+    """Returns each trip's legs, as a duty, a role and a flight's name."""
+    trips = {}
+    for row in csv.DictReader(io.StringIO(plan_csv)):
+        leg = int(row["duty"]), row["role"], row["flight"]
+        trips.setdefault(int(row["trip"]), []).append(leg)
+    return trips
+
+
+def worked(plan_csv):
+    legs = [leg for trip in read_trips(plan_csv).values() for leg in trip]
+    return {name for _, role, name in legs if role == "work"}
+
+
+def reason_to_drop(legs, known, uncovered, rules):
+    """A pattern for the reason, or None if the trip has to be kept."""
+    duties = [[] for _ in range(legs[-1][0])]
+    for duty, role, name in legs:
+        if name not in known:
+            return f"{name} isn't scheduled as saved"
+        duties[duty - 1].append((role, known[name]))
+    try:
+        audit_trip(0, duties, rules)
+    except AssertionError:
+        return "it breaks [a-z_.]+"
+    rides = [name for _, role, name in legs if role == "ride" and name in uncovered]
+    return f"it rides {rides[0]}, which is uncovered" if rides else None
+
+
+def audit_replan(flights_csv, rules_json, published, start, output, saved):
+    """Flights may have been canceled or added since they were published, but not retimed."""
+    rules, start = read_rules(rules_json), start or START
+    flights = {n: f for n, f in read_flights(flights_csv, rules).items() if f["departs"] >= start}
+    past = {n: f for n, f in read_flights(published, rules).items() if f["departs"] < start}
+    before, after = read_trips(published), read_trips(saved)
+    known, uncovered = flights | past, set(flights) - worked(saved)
+
+    labels, drops = dict.fromkeys(after, "new"), []
+    for number, legs in sorted(before.items()):
+        flown = [name for _, _, name in legs if name in past]
+        reason = reason_to_drop(legs, known, uncovered, rules)
+        assert (number in after) == (len(flown) < len(legs) and not reason), number
+        if number in after:
+            labels[number] = "kept" if after[number] == legs else "more work"
+            for (duty, role, name), now in zip(legs, after[number], strict=True):
+                assert now in [(duty, role, name), (duty, role if name in past else "work", name)]
+        elif len(flown) < len(legs):
+            crew = f"; its crew is at {past[flown[-1]]['to']}" if flown else ""
+            drops.append(f"  Trip {number}: {reason}{crew}\n")
+
+    new = [number for number in after if number not in before]
+    assert new == [max(before, default=0) + i + 1 for i in range(len(new))]
+    assert not any(name in past for number in new for _, _, name in after[number])
+    order = [(known[legs[0][2]]["departs"], number) for number, legs in after.items()]
+    assert order == sorted(order)
+    printed_legs = re.findall(r"^    (work|ride)  (\S+)", output, re.MULTILINE)
+    assert printed_legs == [leg[1:] for legs in after.values() for leg in legs]
+
+    tally = f"Trips: {len(after) - len(new):,} kept, {len(drops):,} dropped, {len(new):,} new\n"
+    assert output.endswith(tally)
+    rest, found = re.subn(f"Dropped trips\n{''.join(drops)}\n", "", output.removesuffix(tally))
+    assert found == bool(drops), drops
+    audit_period(flights, past, rules, [f"{n} ({label})" for n, label in labels.items()], rest)
+
+
+def replan(flights_csv, rules_json, published, start):
+    output, saved = run(flights_csv, rules_json, published, start)
+    audit_replan(flights_csv, rules_json, published, start, output, saved)
+    assert run(flights_csv, rules_json, saved, start)[1] == saved
+    return output, saved
+
+
+def disrupt(seed):
+    """Returns the output after some cancellations, and perhaps a lower limit on flying."""
+    rng = random.Random(seed)
+    flights_csv, rules_json = schedule(rng.randint(2, 4), days=5, seed=seed), random_rules(rng)
+    _, published = run(flights_csv, rules_json)
+
+    header, *rows = flights_csv.splitlines(keepends=True)
+    left = header + "".join(row for row in rows if rng.random() < 0.96)
+    rules = json.loads(rules_json)
+    if rng.random() < 0.3:
+        rules["duty"]["max_flying_minutes"] = rng.randint(120, 300)
+    elif rng.random() < 0.5:  # The longest flight that a crew rides becomes too long to work.
+        flights = read_flights(flights_csv, read_rules(rules_json))
+        rides = [flights[name]["minutes"] for name in re.findall(r",ride,(\w+)", published)]
+        rules["duty"]["max_flying_minutes"] = max(rides, default=300) - 1
+    start = START + timedelta(minutes=5 * rng.randrange(1200)) if seed % 3 else None
+    return replan(left, json.dumps(rules), published, start)[0]
+
+
+def roll(seed):
+    """Plans three weeks one by one as README.md says, and loses no flight by it."""
+    whole = schedule(4, days=21, seed=seed)
+    rules = read_rules(EXAMPLE_RULES)
+    header, *rows = whole.splitlines(keepends=True)
+    departs = {name: flight["departs"] for name, flight in read_flights(whole, rules).items()}
+    saved, flown = f"trip,duty,role,{header}", set()
+    for week in range(3):
+        start, end = (START + timedelta(weeks=count, hours=12) for count in [week, week + 1])
+        horizon = end + timedelta(minutes=rules["trip"]["max_minutes"])
+        part = [row for row in rows if start <= departs[row.split(",")[0]] < horizon]
+        _, saved = replan(header + "".join(part), EXAMPLE_RULES, saved, start)
+        flown |= {name for name in worked(saved) if start <= departs[name] < end}
+    assert flown == worked(run(whole, EXAMPLE_RULES, start=START + timedelta(hours=12))[1])
+
+
+if __name__ == "__main__":
+    outcomes = ["more work", "isn't scheduled", "it breaks", "it rides", "its crew is at"]
+    seen = Counter()
+    for seed in range(200):
+        print("seed", seed, flush=True)
+        seen.update(re.findall("|".join(outcomes), disrupt(seed)))
+    assert all(seen[outcome] for outcome in outcomes), seen
+
+    for seed in range(3):
+        roll(seed)
