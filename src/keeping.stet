@@ -47,18 +47,22 @@ pub fn keep(
     }
   }
 
-  // Once a crew is kept, all its rides are covered, so nobody can need it to work anything else.
-  // That's why keeping one trip never stands in the way of a later one.
   trips = legal.map(trip => Trip { ..trip, status: :kept })
   var search = Search { rules, trips, aboard, kept: List.filled(trips.size, none) }
+  for flight in stranded { search.drop_stuck_riders(flight) }
+
+  // Once a crew is kept, all its rides are covered, so nobody can need it to work anything else.
+  // That's why keeping one trip never stands in the way of a later one.
   for crew, trip in trips {
-    if search.kept[crew] is none { _ = search.accept(Offer { crew, trip }, waiting: []) }
+    if search.kept[crew] is not none { continue }
+    if not search.accept(Offer { crew, trip }, waiting: []) { search.drop_crew(crew) }
   }
 
   search.kept.filter_map(trip => trip)
 }
 
-// A crew is known by its trip's position. `aboard` lists the crews on each stranded flight.
+// A crew is known by its trip's position. `aboard` lists the crews on each stranded flight, except
+// those that have been dropped.
 type Search { rules: Rules, trips: List<Trip>, aboard: Map<Flight, List<Int>>, kept: List<Trip?> }
 
 // A way for a crew to fly its trip.
@@ -80,6 +84,21 @@ fn Search.accept(edit self, offer: Offer, waiting: [Flight]) -> Bool {
 
   @kept[offer.crew] = before
   false
+}
+
+// Drops the crews that ride a flight if nobody could work it. `accept` would find that too, but
+// only after trying every way to cover the flights that lead there.
+fn Search.drop_stuck_riders(edit self, flight: Flight) {
+  while @aboard.get(flight) is some([crew, ..]) and @offers(flight).is_empty() { @drop_crew(crew) }
+}
+
+fn Search.drop_crew(edit self, crew: Int) {
+  legs = @trips[crew].legs()
+  for leg in legs {
+    if edit @aboard.get(leg.flight) is some(crews) { crews.retain(other => other != crew) }
+  }
+
+  for leg in legs { @drop_stuck_riders(leg.flight) }
 }
 
 fn Search.is_covered(self, flight: Flight) -> Bool {

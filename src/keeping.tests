@@ -124,3 +124,23 @@ test "a trip is kept just if some way of sharing out the work lets it fly" {
     expect trip.legs().all(leg => kept.count(other => other.has(leg.flight, :work)) == 1)
   }
 }
+
+// Two crews set out each day. Either could work the next day's hop, but nobody can work the first.
+test "a long chain of drops is found without trying every choice along it" {
+  var published = List<Trip>(), rules = usual_rules()
+  rules.duty.max_flights = 1
+  for day in reverse 0..100 {
+    for i in 0..2 {
+      published.push(trip([
+        [work("AMS", "OSL", at(day, 800) + i, 60), ride("OSL", "OSL", at(day, 1000), 60)],
+        [ride("OSL", "OSL", at(day + 1, 1000), 60)],
+        [work("OSL", "AMS", at(day + 2, 800) + i, 60)],
+      ]))
+    }
+  }
+
+  hops = published.flat_map(trip => trip.flights(:ride))
+  flights = hops + published.flat_map(trip => trip.flights(:work))
+  expect keep(published, flights, [], rules, Period {}).size == 200
+  expect keep(published, flights, hops, rules, Period {}).is_empty()
+}
