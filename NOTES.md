@@ -59,7 +59,7 @@
 - Two saved rows are for one flight if they have the same number, origin and instant of departure.
 - A saved file's other columns are ignored, and aren't saved again. Its past trips have to be well
   formed too.
-- At an airport with no zone, a kept leg goes by the schedule's offset, and a past leg by the saved one.
+- At an airport with no zone, a kept leg that isn't past goes by the schedule's offset.
 - The warnings look at the whole schedule, past or not, and at the past legs of trips under way.
 - If several kept crews could cover a flight that they ride, the work is shared out so that no trip
   is dropped that could be kept. Cost doesn't decide which crew gets it.

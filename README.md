@@ -22,10 +22,10 @@ The output ends like this. Times are local.
     Total cost 7,034.38: pay 5,825.00, allowance 559.38, hotels 450.00, rides 200.00
 
 It exits with 0 when it has printed a plan, even one with uncovered flights, with 2 for bad input,
-and with 3 if the output couldn't be written. A closed pipe ends it quietly with 141, as it does
-other commands. The same input always gives the same plan. A week of 1,000 flights takes about 3
-seconds, one of 4,000 about 15, and a month of 16,000 a minute or two. Busy hubs take longer: a week
-of 7,500 flights through three hubs takes about 50 seconds.
+and with 3 if the output couldn't be written. Without `--save`, a closed pipe ends it quietly with
+141, as it does other commands. The same input always gives the same plan. A week of 1,000 flights
+takes about 3 seconds, one of 4,000 about 15, and a month of 16,000 a minute or two. Busy hubs take
+longer: a week of 7,500 flights through three hubs takes about 50 seconds.
 
 ## The flights
 A CSV file with these columns, in any order. Other columns are ignored.
@@ -84,6 +84,56 @@ Among plans of equal cost, the search prefers the one with fewer hotel nights an
 together, so they stay low even when they're free. To get fewer still, raise their prices. A price
 that's thousands of times the others drowns them out, and the plan then saves less on the rest.
 
+## Saving a plan, and planning again
+    crew-trips flights.csv rules.json --save plan.csv
+    crew-trips changed-flights.csv rules.json --keep plan.csv --save plan.csv
+
+**`--save FILE`** also writes the printed trips as CSV, with a row for each leg, in local times.
+
+    trip,duty,role,flight,from,to,departs,arrives
+    1,1,work,A1,AMS,MAD,2027-03-01T11:00+01:00,2027-03-01T13:30+01:00
+
+The file is only replaced once the whole plan has been printed. If either write fails, as it can
+after `| head`, the file is untouched and the exit code is 3. It can't be the flights or the rules.
+
+**`--keep FILE`** plans new trips around the published ones in such a file. They keep their numbers,
+journeys and work, at today's prices, and new trips are numbered after the file's highest. Each
+heading says `(kept)`, `(more work)` or `(new)`, and the last line counts them. A trip is never
+dropped to save money, but only for one of these reasons, of which the first that applies is listed:
+1. `A2 isn't scheduled as saved`: no flight has that leg's number, airports and two instants.
+2. `it breaks rest.min_minutes`, or another of today's settings.
+3. `it rides A2, which is uncovered`. One drop may cause another.
+
+More work is a flight that the crew was to ride, and now works. That only happens if it saves a
+whole new trip without raising the cost, or if the flight would otherwise be uncovered.
+
+You can edit the file, with rows and columns in any order and times in any offsets. Trip numbers are
+positive, a trip's duties count from 1 in time order, and a role is `work` or `ride`. The file is
+refused if two rows work one flight, or if a trip works nothing, isn't an unbroken journey back to
+its start, or lays over there.
+
+After a small change, planning again takes about a quarter of the time of planning afresh, or less.
+One case can be far slower: many crews under way all ride many flights that only they could work,
+and can't quite work them all. Nine such crews on the same ten flights take over ten seconds.
+
+**`--from TIME`** begins the period, and whatever departs earlier is past. Past flights aren't
+planned, counted or listed. A saved trip that's wholly past is left out. One that's under way is
+checked, printed, costed and saved whole, with its past legs as they were saved, so give those their
+local offsets if their airports have no zones. If it's dropped, its reason says where its crew is,
+and you have to bring them home by hand.
+
+### Rolling from one month into the next
+**Let each month's schedule run on into the next by at least `trip.max_minutes`.** Otherwise a flight
+late in March may have no way home and be uncovered, and by April it's past. With four-day trips:
+
+    crew-trips march-1-to-april-4.csv rules.json --save march.csv
+    crew-trips april-1-to-may-4.csv rules.json --from 2027-04-01T00:00+02:00 \
+      --keep march.csv --save april.csv
+
+Flights in April that March's plan leaves uncovered are planned again in April's. Crews that are
+away on the 1st carry on, and March's other trips in April are kept. Those trips are in both months'
+totals. Keep march.csv as the record of the trips that are past.
+
 ## How cheap the plans are
 A small schedule nearly always gets the cheapest plan there is, but **a plan can cost 20% more, and
 the command can't tell you when.** These made-up schedules were compared with their cheapest plans:
@@ -110,14 +160,23 @@ searched twice, and takes about twice as long.
 ## What's proved, and what isn't
 **Checked on every run,** before anything is printed. The check is proved to let through just those
 plans in which:
-- every flight has exactly one working crew or is listed as uncovered, and a ride covers nothing
-- nobody works or rides a flight that's uncovered, or that isn't in the schedule
+- every flight that isn't past has exactly one working crew or is listed as uncovered, and a ride
+  covers nothing
+- past legs aside, nobody works or rides a flight that's uncovered, or that isn't in the schedule
+- no new trip has a past leg
 - every trip is an unbroken journey from a base back to the same base, with no layover there, and
   works at least one flight
 - every trip meets all the limits above, to the minute, including each `duty.shorter` window that's
   open when a duty reports, by the airport's zone or else by the written offset
-- no trip works only flights that one other crew rides, if that crew could work them too, on the
+- no new trip works only flights that one other crew rides, if that crew could work them too, on the
   same journey, within the limits and without raising the cost
+
+A second check is proved to let a plan through only if:
+- every published trip that isn't wholly past, and that none of the three reasons applies to, keeps
+  its number, its journey and all its work
+- every other one that isn't wholly past is kept too, or is listed as dropped
+- a trip that's called kept is unchanged, and more work only turns rides that aren't past into work
+- every new trip has a higher number than any published one
 
 **Proved:**
 - In a trip that meets the limits, no two legs overlap, at least the minimum rest lies between legs
@@ -127,11 +186,12 @@ plans in which:
 - One step of the search for coverage: a crew whose clocks are as free as another's can make any
   connection or layover that the other can.
 
-These proofs begin with the flights and rules once they've been read, and end before the plan is
-turned into text. They take a zone's offset from UTC as given, and don't rule out a crash.
+These proofs begin once the files have been read and saved legs matched to the schedule, and end
+before the plan is turned into text. They take a zone's offset from UTC as given, and don't rule out
+a crash.
 
 **Only tested:**
-- That the search's plans pass the check. One that didn't would stop the program.
+- That the search's plans pass the checks. One that didn't would stop the program.
 - That a flight is uncovered only if no legal trip can work it. A model tries every trip on 7,500
   schedules of 12 flights, where many flights need three or four duties or a layover of over a day.
   A second search, test/uncoverable.py, confirms each uncovered flight and its reason on 61
@@ -139,6 +199,13 @@ turned into text. They take a zone's offset from UTC as given, and don't rule ou
 - That plans are cheap and have few nights and rides, as above, and that where rooms have a price,
   no trip could drop a ride without costing more.
 - That no crew could take over another's whole trip by moving a layover or dropping a ride, either.
+- That keeping trips uncovers no flight, and that keeping a plan just saved changes nothing, on 1,025
+  disrupted schedules.
+- That no trip is dropped for an uncovered ride if kept crews could share out the work to cover it.
+  A model tries every way to on 1,000 small cases.
+- Which reason a drop is given, when a crew gets more work, and the saved file. test/replanning.py
+  audits 200 disrupted plans, and rolls three airlines through three weeks without losing a flight.
+- That a save is all or nothing, under simulated crashes and failing disks.
 - That the largest settings don't overflow a cost.
 - Reading the files, the plan's totals, and the printed text. test/audit.py works out each printed
   trip again from the input files, under the example's rules and 60 random sets.
@@ -152,3 +219,7 @@ src/pricing.stet searches for trips that cost less than their flights are worth.
 they may add a small surcharge to each night and ride, which is never printed. src/detours.stet
 takes needless rides out of the chosen trips, and src/takeovers.stet drops those that another crew
 can work. src/plans.stet and src/legality.stet check the result, and src/report.stet prints it.
+
+src/saved.stet reads and writes saved plans. src/keeping.stet picks the published trips that can
+still be flown, before the search, which takes their flights as crewed. src/drops.stet checks the
+result against them.
