@@ -112,7 +112,7 @@ positive, a trip's duties count from 1 in time order, and a role is `work` or `r
 refused if two rows work one flight, or if a trip works nothing, isn't an unbroken journey back to
 its start, or lays over there.
 
-After a small change, planning again takes about a quarter of the time of planning afresh, or less.
+With two flights canceled, a month of 16,000 is planned again in about a quarter of the time.
 One case can be far slower: many crews under way all ride many flights that only they could work,
 and can't quite work them all. Nine such crews on the same ten flights take over ten seconds.
 
