@@ -1,11 +1,12 @@
 # Notes
 
 ## Open questions
-- Should a dropped trip's number be retired for good? New trips are numbered after the file's
-  highest, and the file only holds printed trips. So if the highest is dropped or past, and that run
-  adds none, a later run uses its number again.
-- Is a saved trip bad input if a leg leaves before the last one lands? For now it's dropped, as
-  breaking the minimum connection, and only a jump between airports is a broken journey.
+- Who gets a flight that two published crews would both follow and work? By rule 1, only one can.
+  For now it's the kept crew whose saved departure is nearest, and the earlier on a tie. The other
+  leg follows its next nearest flight, or else its trip is dropped as not scheduled as saved.
+- Should a leg follow a flight that's retimed across `--from`? For now it doesn't, by rule 15. If the
+  flight has moved into the past, it's as good as canceled. If a past leg's flight has moved into the
+  period, the leg counts as flown, and the flight is planned again as one that has no crew.
 
 ## Rules that must always hold
 1. Every flight in the period has exactly one working crew or is listed as uncovered, and never both.
@@ -22,12 +23,15 @@
 10. No new trip is printed whose whole work one other crew already rides, and could legally do
     without raising the plan's cost.
 11. Saving a trip, a night or a ride never leaves a flight uncovered.
-12. A published trip that can still be flown legally keeps its number, its journey and all its work.
+12. A published trip that can still be flown legally, at its flights' new times, keeps its number,
+    its journey and all its work. Where two would work one flight, rule 1 comes first.
 13. Keeping trips never leaves uncovered a flight that the same run without `--keep` covers.
 14. Keeping a plan just saved, with the same schedule, rules and TIME, changes no trip and adds none.
 15. The past doesn't change. No new trip works or rides a past flight, and saved past legs stay as
     saved and count toward every limit.
 16. Bad input or a failed write leaves the `--save` file untouched.
+17. A kept trip is marked as retimed exactly when one of its departures or arrivals differs from the
+    saved one.
 
 ## Other rules
 - The schedule doesn't repeat. Flights are dated and flown once, so one near either end of the
@@ -63,5 +67,9 @@
 - The warnings look at the whole schedule, past or not, and at the past legs of trips under way.
 - If several kept crews could cover a flight that they ride, the work is shared out so that no trip
   is dropped that could be kept. Cost doesn't decide which crew gets it.
+- A leg doesn't pass over its nearest flight to meet a limit. The trip is dropped for that limit.
+- A ride follows its nearest flight, whoever works it.
+- A dropped trip holds no flight against another. If two trips each lose a flight to the other, and
+  only one can be kept, it's the one with the lower number.
 - A kept crew never moves a layover or drops a ride in order to take over a new trip.
 - A saved file is refused if a trip's number, or one that a new trip needs, is 2^63 or more.
