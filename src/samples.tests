@@ -55,3 +55,8 @@ pub fn ride(from: Airport, to: Airport, departs: Int, minutes: Int) -> Leg {
 pub fn trip(duties: [List<Leg>]) -> Trip {
   Trip { base: "AMS", duties: duties.map(legs => Duty { legs }) }
 }
+
+// The same flight, so many minutes later.
+pub fn moved(saved: Flight, minutes: Int) -> Flight {
+  Flight { ..saved, departs: saved.departs + minutes, arrives: saved.arrives + minutes }
+}

@@ -20,6 +20,7 @@ pub data Trip {
   duties: List<Duty>,
   number: Int = 0,  // A new trip gets its number once the search is over.
   status: Status = :new,
+  is_retimed: Bool = false,  // A departure or an arrival isn't the one that was published.
 } where duties.size > 0
 
 pub fn Duty.first(self) -> read Flight { @legs[0].flight }
