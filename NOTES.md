@@ -3,7 +3,7 @@
 ## Open questions
 - Who gets a flight that two published crews would both follow and work? By rule 1, only one can.
   For now it's the kept crew whose saved departure is nearest, and the earlier on a tie. The other
-  leg follows its next nearest flight, or else its trip is dropped as not scheduled as saved.
+  leg follows the nearest that's free, or else its trip is dropped as not scheduled as saved.
 - Should a leg follow a flight that's retimed across `--from`? For now it doesn't, by rule 15. If the
   flight has moved into the past, it's as good as canceled. If a past leg's flight has moved into the
   period, the leg counts as flown, and the flight is planned again as one that has no crew.
@@ -68,8 +68,11 @@
 - If several kept crews could cover a flight that they ride, the work is shared out so that no trip
   is dropped that could be kept. Cost doesn't decide which crew gets it.
 - A leg doesn't pass over its nearest flight to meet a limit. The trip is dropped for that limit.
+- A crew that has lost a flight and found another goes back if the winner is dropped, but only if it
+  legally can.
 - A ride follows its nearest flight, whoever works it.
 - A dropped trip holds no flight against another. If two trips each lose a flight to the other, and
-  only one can be kept, it's the one with the lower number.
+  only one can be kept, it's the one with the lower number. But if a flight's winner can't get
+  home without the loser's work, both are dropped.
 - A kept crew never moves a layover or drops a ride in order to take over a new trip.
 - A saved file is refused if a trip's number, or one that a new trip needs, is 2^63 or more.

@@ -27,13 +27,19 @@ pub fn Timetable.retime(self, saved: Trip, taken: Set<Flight>) -> Trip {
 fn Timetable.follow(self, leg: Leg, taken: Set<Flight>) -> Flight? {
   saved = leg.flight
   if @period.is_past(saved) { return none }
-  choices = (try @services.get(service(saved))).filter(flight => {
-    shift(saved, flight) <= max_shift_minutes
-      and not @period.is_past(flight)
-      and (leg.role == :ride or has_same_times(saved, flight) or not taken.has(flight))
+  choices = @near(saved).filter(flight => {
+    leg.role == :ride or has_same_times(saved, flight) or not taken.has(flight)
   })
 
   choices.min_by(flight => (shift(saved, flight), flight.departs))
+}
+
+// The flights in the period that could be a saved one, retimed.
+pub fn Timetable.near(self, saved: Flight) -> List<Flight> {
+  flights = @services.get(service(saved)) else return []
+  flights.filter(
+    flight => shift(saved, flight) <= max_shift_minutes and not @period.is_past(flight)
+  )
 }
 
 // How many minutes a departure has moved, either way.
