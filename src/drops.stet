@@ -1,4 +1,5 @@
 // Checks a plan against the published trips, and says why those that it lacks were dropped.
+// They have to be at today's times already.
 import ./legality { Setting, meets_limits }
 import ./period { Period }
 import ./plans { Plan }
@@ -82,6 +83,7 @@ fn is_same_trip(trip: Trip, before: Trip, period: Period) -> Bool {
   claim result == keeps(trip, before, period)
 
   if trip.number != before.number or trip.duties.size != before.duties.size { return false }
+  if trip.is_retimed != before.is_retimed { return false }
   for i, duty in trip.duties {
     if not is_same_duty(duty, before.duties[i], period) { return false }
   }
@@ -126,6 +128,7 @@ spec fn can_be_flown(trip: Trip, plan: Plan) -> Bool {
 spec fn keeps(trip: Trip, before: Trip, period: Period) -> Bool {
   trip.number == before.number
     and trip.status != :new
+    and trip.is_retimed == before.is_retimed
     and (trip.status == :kept) == (trip.duties == before.duties)
     and trip.duties.size == before.duties.size
     and every i in 0..trip.duties.size { keeps_duty(trip.duties[i], before.duties[i], period) }

@@ -12,7 +12,8 @@ fn kept(number: Int, legs: [Leg]) -> Trip { Trip { ..trip([legs]), number, statu
 fn riding(leg: Leg) -> Leg { Leg { ..leg, role: :ride } }
 
 fn replan(published: [Trip], scheduled: [Flight], rules: Rules, start: Int = 0) -> List<Dropped> {
-  explain(published, make_plan(scheduled, rules, Period { start }, published).0)
+  (plan, _, retimed) = make_plan(scheduled, rules, Period { start }, published)
+  explain(retimed, plan)
 }
 
 test "the first reason that applies is given, with the earliest flight" {
@@ -63,6 +64,7 @@ test "a plan is refused if it drops, renumbers or mislabels a good trip, or chan
     ([Trip { ..whole, status: :new }], :number_reused),
     ([Trip { ..whole, number: 4 }], :trip_changed),
     ([Trip { ..whole, status: :more_work }], :trip_changed),
+    ([Trip { ..whole, is_retimed: true }], :trip_changed),
   )
 
   expect flaw_of([whole], Plan.of(flights, usual_rules(), trips)) == flaw

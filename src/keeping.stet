@@ -5,25 +5,6 @@ import ./rules { Rules }
 import ./schedule { Flight }
 import ./trips { Trip }
 
-// A saved leg may be written in any offsets. This gives it those of its flight in the schedule, so
-// that the two are equal. A past leg stays as it was saved.
-pub fn match_schedule(saved: [Trip], flights: [Flight], period: Period) -> List<Trip> {
-  scheduled = Map.of(flights, flight => (in_utc(flight), flight))
-  var trips = copy saved
-  for edit trip in trips {
-    for edit duty in trip.duties {
-      for edit leg in duty.legs {
-        if period.is_past(leg.flight) { continue }
-        if scheduled.get(in_utc(leg.flight)) is some(flight) { leg.flight = flight }
-      }
-    }
-  }
-
-  trips
-}
-
-fn in_utc(flight: Flight) -> Flight { Flight { ..flight, from_offset: 0, to_offset: 0 } }
-
 // Returns every published trip that can be kept. The `stranded` flights are those that no new trip
 // can cover, so a crew can only ride one if a kept crew works it, or takes it on as more work.
 pub fn keep(

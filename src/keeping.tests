@@ -19,8 +19,7 @@ fn keep_stranded(published: [Trip], flights: [Flight], max_flights: Int) -> List
   keep(published, flights, flights, rules, second_day)
 }
 
-test "a saved leg takes the schedule's offsets, unless it's past or differs in anything else" {
-  saved = under_way(1, [(:work, to_cph), (:work, to_ams)])
+test "a trip isn't kept if a leg that's still to come differs from every flight" {
   other = each(
     Flight { ..to_ams, number: "X" },
     Flight { ..to_ams, from: "LHR" },
@@ -29,11 +28,8 @@ test "a saved leg takes the schedule's offsets, unless it's past or differs in a
     Flight { ..to_ams, arrives: to_ams.arrives + 1 },
   )
 
-  past = saved.first().first()
-  flights = [past, to_cph, other].map(leg => Flight { ..leg, from_offset: 60, to_offset: 120 })
-  matched = match_schedule([saved], flights, second_day)
-  expect matched[0].flights(:work) == [past, flights[1], to_ams]
-  expect keep_stranded(matched, flights[1..], 4).is_empty()
+  published = [under_way(1, [(:work, to_cph), (:work, to_ams)])]
+  expect keep_stranded(published, [to_cph, other], 4).is_empty()
 }
 
 test "a crew works a flight that it was to ride if nobody else can, or else is dropped" {

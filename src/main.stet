@@ -6,7 +6,6 @@ import io
 import system
 import ./clock
 import ./drops
-import ./keeping
 import ./period { Period }
 import ./planner
 import ./report
@@ -83,16 +82,16 @@ fn run(options: Options) -> Output {
   period = read_period(options.from)
   flights = read_flights(options.flights)
   airline = read_rules(options.rules)
-  published = keeping.match_schedule(read_published(options.keep), flights, period)
+  published = read_published(options.keep)
 
   unfinished = published.filter(trip => not period.has_passed(trip))
   warn(flights + unfinished.flat_map(trip => period.past_flights(trip)), airline)
 
-  (plan, obstacles) = planner.make_plan(flights, airline, period, published) catch e {
+  (plan, obstacles, retimed) = planner.make_plan(flights, airline, period, published) catch e {
     fail BadInput { message: "trip {e.highest} leaves too few numbers for the new trips" }
   }
 
-  dropped = drops.explain(published, plan) catch flaw { panic("a published trip was lost: {flaw}") }
+  dropped = drops.explain(retimed, plan) catch flaw { panic("a published trip was lost: {flaw}") }
   printed = report.write(plan, obstacles, if options.keep is none { none } else { dropped })
   Output { printed, csv: saved.write(plan.trips, airline) }
 }

@@ -1,10 +1,10 @@
 // Turns a schedule into a checked plan.
 import ./detours
-import ./keeping
 import ./network { Network, Route, score_trips }
 import ./period { Period }
 import ./plans { Plan }
 import ./reach { Obstacle }
+import ./rivals { Settled }
 import ./rules { Rules }
 import ./schedule { Flight }
 import ./selection
@@ -13,14 +13,14 @@ import ./trips { Trip }
 
 pub data OutOfNumbers { highest: Int }
 
-// The flights have to be in order of departure, and the published trips matched to them. Also
-// returns why each uncovered flight is uncovered.
+// The flights have to be in order of departure. Also returns why each uncovered flight is
+// uncovered, and the saved trips at today's times.
 pub fn make_plan(
   scheduled: [Flight],
   rules: Rules,
   period: Period = Period {},
-  published: [Trip] = [],
-) -> (Plan, Map<Flight, Obstacle>) {
+  saved: [Trip] = [],
+) -> (Plan, Map<Flight, Obstacle>, List<Trip>) {
   claim if succeeds {
     result.0.flights == scheduled.filter(flight => not period.is_past(flight))
   }
@@ -29,7 +29,7 @@ pub fn make_plan(
     identical(result.0.rules, rules) and result.0.period == period
   }
 
-  claim if published.is_empty() { succeeds }
+  claim if saved.is_empty() { succeeds }
 
   flights = scheduled.filter(flight => not period.is_past(flight))
   network = Network(flights, rules)
@@ -39,7 +39,7 @@ pub fn make_plan(
     if finding is :blocked(_) { stranded.push(flights[i]) }
   }
 
-  kept = keeping.keep(published, flights, stranded, rules, period)
+  Settled { published, kept } = rivals.settle(saved, flights, stranded, rules, period)
   kept_work = Set.of(kept.flat_map(trip => trip.flights(:work)))
   var crewed = List<Int>(), reserves = List<Route>(), obstacles = Map<Flight, Obstacle>()
   for i, finding in findings {
@@ -50,14 +50,14 @@ pub fn make_plan(
     }
   }
 
-  highest = published.map(trip => trip.number).max() else 0
+  highest = saved.map(trip => trip.number).max() else 0
   trips = numbered(best_trips(network, reserves, crewed, kept), highest)
   plan = Plan.of(flights, rules, trips, period) catch flaw {
     panic("the search made a bad plan: {flaw}")
   }
 
   if plan.uncovered != obstacles.keys() { panic("a flight that had a route was left uncovered") }
-  (plan, obstacles)
+  (plan, obstacles, published)
 }
 
 // Returns the kept trips, which work the `crewed` flights, and new ones for the reserves' flights.

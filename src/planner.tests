@@ -1,4 +1,5 @@
 import random
+import ./drops
 import ./model { Draw }
 import ./pay
 import ./rules { Expenses, Money, PayRules, Share, TripRules }
@@ -19,7 +20,7 @@ test "a few unrelated flights get the cheapest plan there is, with one known exc
   var rng = random.new(seed)
   rules = model.random_rules(edit rng)
   flights = model.random_flights(edit rng, 13)
-  (plan, _) = make_plan(flights, rules)
+  (plan, _, _) = make_plan(flights, rules)
   expect total_cost(plan) == model.least_cost(flights, rules) + known_excess(seed)
 }
 
@@ -88,7 +89,7 @@ test "aircraft that meet at a hub cost within 1% of keeping apart, with one know
     flights.extend(own.filter(leg => coverable.has(leg)))
   }
 
-  (plan, _) = make_plan(flights.sorted_by(leg => leg.departs), rules)
+  (plan, _, _) = make_plan(flights.sorted_by(leg => leg.departs), rules)
   expect plan.uncovered.is_empty()
   if seed == 8 {
     expect excess(total_cost(plan), apart) == 6.46
@@ -101,7 +102,7 @@ test "a hub with 100 spokes costs no more than 100 hubs with one" {
   set_time_limit(120s)
   rules = samples.example_rules()
   flights = List.filled_by(100, i => two_banks_a_day("S{i}")).flat_map(legs => legs)
-  (plan, _) = make_plan(flights.sorted_by(leg => leg.departs), rules)
+  (plan, _, _) = make_plan(flights.sorted_by(leg => leg.departs), rules)
   expect total_cost(plan) <= model.least_cost(two_banks_a_day("S0"), rules) * 100
 }
 
@@ -147,7 +148,7 @@ test "a schedule that's too large for the model still gets a plan that passes th
   var rng = random.new(each(0..10))
   rules = model.random_rules(edit rng)
   flights = model.random_flights(edit rng, 50)
-  (plan, obstacles) = make_plan(flights, rules)
+  (plan, obstacles, _) = make_plan(flights, rules)
   worked = plan.trips.flat_map(trip => model.flights_of(trip, :work))
   expect worked.size + obstacles.size == 50
 }
@@ -251,7 +252,7 @@ test "no trip could work its flights for the same money or less with only some o
 test "flights at the very same times each get their own crew" {
   legs = [flight("AMS", "OSL", at(0, 800), 60), flight("OSL", "AMS", at(0, 1000), 60)]
   flights = legs.flat_map(leg => List.filled_by(5, i => Flight { ..leg, number: "F{i}" }))
-  (plan, _) = make_plan(flights, usual_rules())
+  (plan, _, _) = make_plan(flights, usual_rules())
   expect plan.trips.size == 5 and plan.uncovered.is_empty()
 }
 
@@ -297,7 +298,7 @@ const week_flights: Str = embed "../test/week.csv"
 const week_rules: Str = embed "../test/week.json"
 
 test "no crew is sent out for ZZ103, when another rides it and could work it" {
-  (plan, _) = make_plan(schedule.parse(week_flights), rules.parse(week_rules))
+  (plan, _, _) = make_plan(schedule.parse(week_flights), rules.parse(week_rules))
   expect plan.uncovered.size == 5
   expect total_cost(plan) <= Money(129_037.87) - Money(1_746.37)
 }
@@ -312,7 +313,7 @@ test "a week of salaried crews who ride free has 14 nights and 3 rides, whatever
   airline.pay.per_hour = 0
   hotel_night = each(Money(380), Money(0), Money(0.01), Money(100_000_000))
   airline.expenses = Expenses { hotel_night, ride: 0 }
-  (plan, _) = make_plan(schedule.parse(week_flights), airline)
+  (plan, _, _) = make_plan(schedule.parse(week_flights), airline)
   expect plan.uncovered.size == 5 and total_cost(plan) == hotel_night * 14
   expect nights_and_rides(plan) == (14, 3)
 }
@@ -343,7 +344,7 @@ test "of the cheapest plans, the one with the fewest nights and rides wins, with
   (tie, draw, seed) = (each(Tie.all), each(Draw.all), each(0..100))
   (flights, drawn) = model.airline(draw, seed, 14)
   rules = with_ties(drawn, tie)
-  (plan, _) = make_plan(flights, rules)
+  (plan, _, _) = make_plan(flights, rules)
   (nights, rides) = nights_and_rides(plan)
   (least, fewest) = model.best_totals(flights, rules)
   known_extra = if (tie, draw, seed) == (Tie.free_rides, Draw.busy_ordinary, 15) { 3 } else { 0 }
@@ -362,7 +363,7 @@ test "700 flights with something free get the cheapest plan, and nearly the fewe
     flights.append(days_later(few, 50 * part))
   }
 
-  (plan, _) = make_plan(flights, rules)
+  (plan, _, _) = make_plan(flights, rules)
   (nights, rides) = nights_and_rides(plan)
   expect total_cost(plan) == least
   expect (nights + rides) * 100 <= fewest * 105
@@ -393,11 +394,12 @@ test "keeping trips uncovers no flight, and keeping the result changes nothing" 
   published = make_plan(first_flights, first_rules).0.trips
   (flights, rules, period) = disrupted(first_flights, first_rules, seed)
 
-  (plan, _) = make_plan(flights, rules, period, published)
-  (afresh, _) = make_plan(flights, rules, period)
+  (plan, _, retimed) = make_plan(flights, rules, period, published)
+  _ = drops.explain(retimed, plan)
+  (afresh, _, _) = make_plan(flights, rules, period)
   expect plan.uncovered.all(leg => afresh.uncovered.has(leg))
   for saved in [plan.trips, afresh.trips] {
     expect make_plan(flights, rules, period, saved).0.trips
-      == saved.map(trip => Trip { ..trip, status: :kept })
+      == saved.map(trip => Trip { ..trip, status: :kept, is_retimed: false })
   }
 }

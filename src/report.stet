@@ -8,13 +8,13 @@ import ./plans { Plan }
 import ./reach { Obstacle }
 import ./rules { Money, Rules }
 import ./schedule { Flight }
-import ./trips { Duty, Trip }
+import ./trips { Duty, Status, Trip }
 
 // `dropped` is none if no saved plan was given, and then trips aren't called kept or new.
 pub fn write(plan: Plan, obstacles: Map<Flight, Obstacle>, dropped: List<Dropped>? = none) -> Text {
   var out = ""
   for trip in plan.trips {
-    label = if dropped is none { "" } else { " ({trip.status.label})" }
+    label = if dropped is none { "" } else { " ({status_label(trip.status, trip.is_retimed)})" }
     out.add("{trip_text("Trip {trip.number}{label}", trip, plan.rules)}\n")
   }
 
@@ -34,6 +34,14 @@ pub fn write(plan: Plan, obstacles: Map<Flight, Obstacle>, dropped: List<Dropped
   out.add(summary(plan))
   if dropped is some(trips) { out.add(tally(plan, trips.size)) }
   out
+}
+
+table status_label(status: Status, is_retimed: Bool) -> Str {
+  :new       | _     => "new"
+  :kept      | false => "kept"
+  :kept      | true  => "retimed"
+  :more_work | false => "more work"
+  :more_work | true  => "retimed, more work"
 }
 
 fn dropped_text(trip: Dropped) -> Text {

@@ -56,7 +56,9 @@ test "a ride follows a flight that another crew has taken, and work doesn't" {
 
 test "a past leg stays as saved, and no leg follows a flight into the past" {
   (early, late) = (moved(home, -5), moved(home, 10))
-  expect retime_home(:work, [early, late], start: home.departs + 1) == home_by(home, :work)
+  local = Flight { ..home, from_offset: 60, to_offset: 120 }
+  expect retime_home(:work, [each(early, local, late)], start: home.departs + 1)
+    == home_by(home, :work)
   expect retime_home(:work, [early], start: home.departs) == home_by(home, :work)
   for (start, followed) in [(early.departs, early), (early.departs + 1, late)] {
     expect retime_home(:work, [early, late], [], start)

@@ -9,11 +9,7 @@ pub data Duty { legs: List<Leg> } where legs.size > 0
 
 // Whether a trip was published already, and if so, whether it now works flights that it was to
 // ride.
-pub table Status | label: Str {
-  new            | "new"
-  kept           | "kept"
-  more_work      | "more work"
-}
+pub type Status = new | kept | more_work
 
 pub data Trip {
   base: Airport,
