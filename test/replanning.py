@@ -9,7 +9,7 @@ import re
 import subprocess
 import tempfile
 from collections import Counter
-from datetime import timedelta
+from datetime import datetime, timedelta
 from pathlib import Path
 
 from airline import START, schedule
@@ -61,21 +61,37 @@ def reason_to_drop(legs, known, uncovered, rules):
     return f"it rides {rides[0]}, which is uncovered" if rides else None
 
 
+def times(flight):
+    return flight["departs"], flight["arrives"]
+
+
+def kept_label(is_retimed, has_more_work):
+    return ", ".join(["retimed"] * is_retimed + ["more work"] * has_more_work) or "kept"
+
+
 def audit_replan(flights_csv, rules_json, published, start, output, saved):
-    """Flights may have been canceled or added since they were published, but not retimed."""
+    """Flights may have been canceled, added or retimed, but not from the past into the period."""
     rules, start = read_rules(rules_json), start or START
     flights = {n: f for n, f in read_flights(flights_csv, rules).items() if f["departs"] >= start}
-    past = {n: f for n, f in read_flights(published, rules).items() if f["departs"] < start}
+    was = read_flights(published, rules)
+    past = {n: f for n, f in was.items() if f["departs"] < start}
     before, after = read_trips(published), read_trips(saved)
     known, uncovered = flights | past, set(flights) - worked(saved)
+    followed = {
+        name: known[name]
+        for name in was.keys() & known.keys()
+        if abs(known[name]["departs"] - was[name]["departs"]) <= timedelta(minutes=120)
+    }
+    assert all(times(flight) == times(known[n]) for n, flight in read_flights(saved, rules).items())
 
     labels, drops = dict.fromkeys(after, "new"), []
     for number, legs in sorted(before.items()):
         flown = [name for _, _, name in legs if name in past]
-        reason = reason_to_drop(legs, known, uncovered, rules)
+        reason = reason_to_drop(legs, followed, uncovered, rules)
         assert (number in after) == (len(flown) < len(legs) and not reason), number
         if number in after:
-            labels[number] = "kept" if after[number] == legs else "more work"
+            is_retimed = any(times(known[name]) != times(was[name]) for _, _, name in legs)
+            labels[number] = kept_label(is_retimed, after[number] != legs)
             for (duty, role, name), now in zip(legs, after[number], strict=True):
                 assert now in [(duty, role, name), (duty, role if name in past else "work", name)]
         elif len(flown) < len(legs):
@@ -104,14 +120,29 @@ def replan(flights_csv, rules_json, published, start):
     return output, saved
 
 
-def disrupt(seed):
-    """Returns the output after some cancellations, and perhaps a lower limit on flying."""
+def moved(row, minutes, longer=0):
+    """A schedule's row, for a flight that leaves so much later and takes so much longer."""
+    *cells, departs, arrives = row.strip().split(",")
+    for time, later in [(departs, minutes), (arrives, minutes + longer)]:
+        cells.append((datetime.fromisoformat(time) + timedelta(minutes=later)).isoformat())
+    return ",".join(cells) + "\n"
+
+
+def retime(row, start, rng):
+    minutes = rng.choice([-121, -120, -30, -5, 0, 5, 10, 30, 120, 121])
+    if start and datetime.fromisoformat(row.split(",")[3]) < start:
+        minutes = -abs(minutes)  # The audit knows a flight by its name, so it has to stay past.
+    return moved(row, minutes, longer=rng.choice([-10, 0, 0, 15]))
+
+
+def disrupt(seed, retimed_share):
+    """Returns the output after some changes to flights, and perhaps a lower limit on flying."""
     rng = random.Random(seed)
     flights_csv, rules_json = schedule(rng.randint(2, 4), days=5, seed=seed), random_rules(rng)
     _, published = run(flights_csv, rules_json)
 
     header, *rows = flights_csv.splitlines(keepends=True)
-    left = header + "".join(row for row in rows if rng.random() < 0.96)
+    left = [row for row in rows if rng.random() < 0.96]
     rules = json.loads(rules_json)
     if rng.random() < 0.3:
         rules["duty"]["max_flying_minutes"] = rng.randint(120, 300)
@@ -120,7 +151,8 @@ def disrupt(seed):
         rides = [flights[name]["minutes"] for name in re.findall(r",ride,(\w+)", published)]
         rules["duty"]["max_flying_minutes"] = max(rides, default=300) - 1
     start = START + timedelta(minutes=5 * rng.randrange(1200)) if seed % 3 else None
-    return replan(left, json.dumps(rules), published, start)[0]
+    left = [retime(row, start, rng) if rng.random() < retimed_share else row for row in left]
+    return replan(header + "".join(left), json.dumps(rules), published, start)[0]
 
 
 def roll(seed):
@@ -141,10 +173,12 @@ def roll(seed):
 
 if __name__ == "__main__":
     outcomes = ["more work", "isn't scheduled", "it breaks", "it rides", "its crew is at"]
+    outcomes += ["retimed, more work", "retimed"]
     seen = Counter()
     for seed in range(200):
         print("seed", seed, flush=True)
-        seen.update(re.findall("|".join(outcomes), disrupt(seed)))
+        for retimed_share in [0, 0.2]:
+            seen.update(re.findall("|".join(outcomes), disrupt(seed, retimed_share)))
     assert all(seen[outcome] for outcome in outcomes), seen
 
     for seed in range(3):
