@@ -4,6 +4,7 @@ import ./network { Network, Route, score_trips }
 import ./period { Period }
 import ./plans { Plan }
 import ./reach { Obstacle }
+import ./retiming { are_retimings }
 import ./rivals { Settled }
 import ./rules { Rules }
 import ./schedule { Flight }
@@ -29,6 +30,7 @@ pub fn make_plan(
     identical(result.0.rules, rules) and result.0.period == period
   }
 
+  claim if succeeds { are_retimings(result.2, saved, period) }
   claim if saved.is_empty() { succeeds }
 
   flights = scheduled.filter(flight => not period.is_past(flight))

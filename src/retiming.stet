@@ -6,7 +6,10 @@ import ./trips { Duty, Leg, Trip }
 const max_shift_minutes = 120
 
 // The schedule's flights, by their number and airports.
-pub type Timetable { services: Map<(Text, Text, Text), List<Flight>>, period: Period }
+pub type Timetable { services: Map<(Text, Text, Text), List<Flight>>, pub readonly period: Period }
+  claim every key, flights in @services {
+    every flight in flights { service(flight) == key }
+  }
 
 pub fn Timetable.new(flights: [Flight], period: Period) -> Timetable {
   Timetable { services: flights.group_by(flight => service(flight)), period }
@@ -17,6 +20,8 @@ fn service(flight: Flight) -> (Text, Text, Text) { (flight.number, flight.from, 
 // The trip at today's times, and in the schedule's offsets. A leg stays as it was saved if it's
 // past, or has no flight to follow. No work moves to a flight that another crew has `taken`.
 pub fn Timetable.retime(self, saved: Trip, taken: Set<Flight>) -> Trip {
+  claim is_retiming(result, saved, @period)
+
   duties = saved.duties.map(duty => Duty {
     legs: duty.legs.map(leg => Leg { ..leg, flight: @follow(leg, taken) else leg.flight }),
   })
@@ -25,8 +30,9 @@ pub fn Timetable.retime(self, saved: Trip, taken: Set<Flight>) -> Trip {
 }
 
 fn Timetable.follow(self, leg: Leg, taken: Set<Flight>) -> Flight? {
+  claim if result is some(flight) { may_follow(leg.flight, flight, @period) }
+
   saved = leg.flight
-  if @period.is_past(saved) { return none }
   choices = @near(saved).filter(flight => {
     leg.role == :ride or has_same_times(saved, flight) or not taken.has(flight)
   })
@@ -34,8 +40,11 @@ fn Timetable.follow(self, leg: Leg, taken: Set<Flight>) -> Flight? {
   choices.min_by(flight => (shift(saved, flight), flight.departs))
 }
 
-// The flights in the period that could be a saved one, retimed.
+// The flights that could be a saved one, retimed. The past doesn't change, so neither may be in it.
 pub fn Timetable.near(self, saved: Flight) -> List<Flight> {
+  claim every flight in result { may_follow(saved, flight, @period) }
+
+  if @period.is_past(saved) { return [] }
   flights = @services.get(service(saved)) else return []
   flights.filter(
     flight => shift(saved, flight) <= max_shift_minutes and not @period.is_past(flight)
@@ -57,4 +66,39 @@ fn has_new_times(duties: [Duty], saved: [Duty]) -> Bool {
   }
 
   false
+}
+
+// What follows says what retiming may change, and when it has to be marked.
+
+pub spec fn is_retiming(trip: Trip, saved: Trip, period: Period) -> Bool {
+  trip.number == saved.number
+    and trip.base == saved.base
+    and trip.duties.size == saved.duties.size
+    and (every i, duty in trip.duties { follows_duty(duty, saved.duties[i], period) })
+    and trip.is_retimed == any i, duty in trip.duties {
+      any j, leg in duty.legs {
+        was = saved.duties[i].legs[j].flight
+        leg.flight.departs != was.departs or leg.flight.arrives != was.arrives
+      }
+    }
+}
+
+spec fn follows_duty(duty: Duty, saved: Duty, period: Period) -> Bool {
+  duty.legs.size == saved.legs.size and every i, leg in duty.legs {
+    was = saved.legs[i]
+    leg.role == was.role
+      and (leg.flight == was.flight or may_follow(was.flight, leg.flight, period))
+  }
+}
+
+spec fn may_follow(saved: Flight, flight: Flight, period: Period) -> Bool {
+  flight.number == saved.number
+    and flight.from == saved.from
+    and flight.to == saved.to
+    and -120 <= flight.departs - saved.departs <= 120
+    and if period.start is some(start) { saved.departs >= start and flight.departs >= start }
+}
+
+pub spec fn are_retimings(trips: [Trip], saved: [Trip], period: Period) -> Bool {
+  trips.size == saved.size and every i, trip in trips { is_retiming(trip, saved[i], period) }
 }

@@ -2,7 +2,7 @@
 import ./keeping
 import ./legality
 import ./period { Period }
-import ./retiming { Timetable }
+import ./retiming { Timetable, are_retimings }
 import ./rules { Rules }
 import ./schedule { Flight }
 import ./trips { Trip }
@@ -19,6 +19,8 @@ pub fn settle(
   rules: Rules,
   period: Period,
 ) -> Settled {
+  claim are_retimings(result.published, saved, period)
+
   timetable = Timetable(flights, period)
   contest = Contest { saved, flights, stranded, rules, period, timetable }
   nearest = contest.keep(saved.map(trip => timetable.retime(trip, Set())))
@@ -81,6 +83,9 @@ fn Contest.beaten_bids(self, settled: Settled) -> List<Bid> {
 // Each loser in turn follows the nearest flights that aren't the work of another trip that's kept
 // or `holding`. It gets them if that costs no kept crew its trip or its work.
 fn Contest.retry(self, edit settled: Settled, losers: [Int], holding: Set<Int>) {
+  proved require are_retimings(settled.published, @saved, @timetable.period)
+  claim are_retimings(settled.published, @saved, @timetable.period)
+
   var has_changed = true
   while has_changed {
     has_changed = false
