@@ -98,14 +98,19 @@ after `| head`, the file is untouched and the exit code is 3. It can't be the fl
 
 **`--keep FILE`** plans new trips around the published ones in such a file. They keep their numbers,
 journeys and work, at today's prices, and new trips are numbered after the file's highest. Each
-heading says `(kept)`, `(more work)` or `(new)`, and the last line counts them. A trip is never
-dropped to save money, but only for one of these reasons, of which the first that applies is listed:
-1. `A2 isn't scheduled as saved`: no flight has that leg's number, airports and two instants.
-2. `it breaks rest.min_minutes`, or another of today's settings.
+heading says `(kept)`, `(retimed)`, `(more work)`, `(retimed, more work)` or `(new)`, and the last
+line counts all but the new ones as kept. A trip is never dropped to save money, but only for one of
+these reasons, of which the first that applies is listed:
+1. `A2 isn't scheduled as saved`: that leg's flight is gone, and it has no retimed one to follow.
+2. `it breaks rest.min_minutes`, or another of today's settings, at today's times.
 3. `it rides A2, which is uncovered`. One drop may cause another.
 
 More work is a flight that the crew was to ride, and now works. That only happens if it saves a
 whole new trip without raising the cost, or if the flight would otherwise be uncovered.
+
+**A trip's number can come back.** The saved file only holds the printed trips. So if the trips with
+the highest numbers are dropped or wholly past, and that run adds none, a later run that keeps its
+file gives those numbers to new trips.
 
 You can edit the file, with rows and columns in any order and times in any offsets. Trip numbers are
 positive, a trip's duties count from 1 in time order, and a role is `work` or `ride`. The file is
@@ -121,6 +126,25 @@ planned, counted or listed. A saved trip that's wholly past is left out. One tha
 checked, printed, costed and saved whole, with its past legs as they were saved, so give those their
 local offsets if their airports have no zones. If it's dropped, its reason says where its crew is,
 and you have to bring them home by hand.
+
+### Retimed flights
+A saved leg that's no longer scheduled as saved, whether work or a ride, follows a flight with the
+same number and airports that departs at most 120 minutes earlier or later. Its arrival may have
+changed by any amount, or be all that changed. Of several, it takes the nearest departure, and the
+earlier on a tie, even if the trip then breaks a limit and is dropped.
+
+The trip keeps its number, and each leg stays in its duty. It's printed, ordered, costed and saved at
+the new times, and its heading says `retimed`, so you know which crews to tell. The mark isn't saved,
+so the next run calls the trip kept. The same instant in another offset isn't a retiming.
+
+**A flight never gets two working crews.** If two kept trips would work one, it goes to the one whose
+saved departure is nearest, and the earlier on a tie. The other leg follows the nearest flight that's
+free. If there's none, or its crew can't fly that one, it `isn't scheduled as saved`.
+
+**No leg follows a flight across `--from`.** A flight that has moved into the past is as good as
+canceled. A past leg counts as flown as saved, so if its flight is delayed into the period, that
+flight gets a second crew or is listed as uncovered. To avoid both, choose a TIME at which neither
+the old departure nor the new one is past.
 
 ### Rolling from one month into the next
 **Let each month's schedule run on into the next by at least `trip.max_minutes`.** Otherwise a flight
@@ -171,14 +195,19 @@ plans in which:
 - no new trip works only flights that one other crew rides, if that crew could work them too, on the
   same journey, within the limits and without raising the cost
 
-A second check is proved to let a plan through only if:
+A second check takes the published trips at today's times, and is proved to let a plan through only
+if:
 - every published trip that isn't wholly past, and that none of the three reasons applies to, keeps
   its number, its journey and all its work
 - every other one that isn't wholly past is kept too, or is listed as dropped
 - a trip that's called kept is unchanged, and more work only turns rides that aren't past into work
+- a kept trip is marked as retimed just if it got that mark with today's times
 - every new trip has a higher number than any published one
 
 **Proved:**
+- Putting a saved trip at today's times keeps its number, duties and roles. A leg only moves to a
+  flight with its number and airports, within 120 minutes, and never into or out of the past. The trip
+  is marked as retimed exactly when a departure or an arrival differs from the saved one.
 - In a trip that meets the limits, no two legs overlap, at least the minimum rest lies between legs
   of different duties, and there are at least as many hotel nights as layovers.
 - A trip's pay, allowance, hotels and fares follow the rules above to the cent, and its cost is
@@ -186,9 +215,8 @@ A second check is proved to let a plan through only if:
 - One step of the search for coverage: a crew whose clocks are as free as another's can make any
   connection or layover that the other can.
 
-These proofs begin once the files have been read and saved legs matched to the schedule, and end
-before the plan is turned into text. They take a zone's offset from UTC as given, and don't rule out
-a crash.
+These proofs begin once the files have been read, and end before the plan is turned into text. They
+take a zone's offset from UTC as given, and don't rule out a crash.
 
 **Only tested:**
 - That the search's plans pass the checks. One that didn't would stop the program.
@@ -203,8 +231,10 @@ a crash.
   disrupted schedules.
 - That no trip is dropped for an uncovered ride if kept crews could share out the work to cover it.
   A model tries every way to on 1,000 small cases.
+- That a leg finds a retimed flight if there is one, that it takes the nearest, and who gets a flight
+  that two crews would work. A model checks 1,000 days on which flights share their numbers.
 - Which reason a drop is given, when a crew gets more work, and the saved file. test/replanning.py
-  audits 200 disrupted plans, and rolls three airlines through three weeks without losing a flight.
+  audits 400 disrupted plans, and rolls three airlines through three weeks without losing a flight.
 - That a save is all or nothing, under simulated crashes and failing disks.
 - That the largest settings don't overflow a cost.
 - Reading the files, the plan's totals, and the printed text. test/audit.py works out each printed
@@ -220,6 +250,7 @@ they may add a small surcharge to each night and ride, which is never printed. s
 takes needless rides out of the chosen trips, and src/takeovers.stet drops those that another crew
 can work. src/plans.stet and src/legality.stet check the result, and src/report.stet prints it.
 
-src/saved.stet reads and writes saved plans. src/keeping.stet picks the published trips that can
-still be flown, before the search, which takes their flights as crewed. src/drops.stet checks the
-result against them.
+src/saved.stet reads and writes saved plans. src/retiming.stet puts the published trips at today's
+times, src/keeping.stet picks those that can still be flown, and src/rivals.stet decides between two
+that would work one flight. That comes before the search, which takes their flights as crewed.
+src/drops.stet checks the result against them.
