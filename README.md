@@ -192,28 +192,36 @@ plans in which:
   works at least one flight
 - every trip meets all the limits above, to the minute, including each `duty.shorter` window that's
   open when a duty reports, by the airport's zone or else by the written offset
-- no new trip works only flights that one other crew rides, if that crew could work them too, on the
-  same journey, within the limits and without raising the cost
+- no new trip is needless: no other single crew already rides all its work, and could do that work on
+  the same journey, within the limits and without raising the cost
 
-A second check takes the published trips at today's times, and is proved to let a plan through only
-if:
-- every published trip that isn't wholly past, and that none of the three reasons applies to, keeps
-  its number, its journey and all its work
-- every other one that isn't wholly past is kept too, or is listed as dropped
-- a trip that's called kept is unchanged, and more work only turns rides that aren't past into work
-- a kept trip is marked as retimed just if it got that mark with today's times
-- every new trip has a higher number than any published one
+With `--keep`, each published trip is first put at today's times. A second check compares the plan
+with those trips, and is proved to let it through only if:
+- every published trip is kept or listed as dropped, unless it's wholly past
+- a trip is only dropped if, at those times, one of its legs isn't in the schedule, it breaks a
+  setting, or it rides a flight that the plan leaves uncovered
+- a kept trip has the same number, journey, work and `retimed` mark. All that can change is that a
+  ride that isn't past becomes work, and the trip is marked `more work` exactly then
+- every new trip has a higher number than any in the saved file
+
+**Neither check shows that every trip that could be flown is kept.** A leg may have been given the
+wrong flight to follow, or none. [REVIEWS.md](REVIEWS.md) has cases where that drops the wrong trip,
+all with a number that's used twice on one route within a few hours.
+
+**Both checks take past legs as they were saved.** If one ran late, its crew can miss a connection or
+break a limit with no warning, even if the schedule has the later time.
 
 **Proved:**
-- Putting a saved trip at today's times keeps its number, duties and roles. A leg only moves to a
-  flight with its number and airports, within 120 minutes, and never into or out of the past. The trip
-  is marked as retimed exactly when a departure or an arrival differs from the saved one.
+- Putting a saved trip at today's times keeps its number, duties and roles. If a leg moves, it's to a
+  flight with the same number and airports that departs within 120 minutes, and never into or out of
+  the past. The trip is marked `retimed` exactly when a departure or an arrival differs from the
+  saved one.
 - In a trip that meets the limits, no two legs overlap, at least the minimum rest lies between legs
   of different duties, and there are at least as many hotel nights as layovers.
 - A trip's pay, allowance, hotels and fares follow the rules above to the cent, and its cost is
   their sum. It's never paid for fewer minutes than it flies, or than its duties' guarantees.
-- One step of the search for coverage: a crew whose clocks are as free as another's can make any
-  connection or layover that the other can.
+- One step of the search for coverage: of two crews on a flight, one that has used no more time or
+  duties, and has as much time left, can make any connection or layover that the other can.
 
 These proofs begin once the files have been read, and end before the plan is turned into text. They
 take a zone's offset from UTC as given, and don't rule out a crash.
@@ -231,8 +239,9 @@ take a zone's offset from UTC as given, and don't rule out a crash.
   disrupted schedules.
 - That no trip is dropped for an uncovered ride if kept crews could share out the work to cover it.
   A model tries every way to on 1,000 small cases.
-- That a leg finds a retimed flight if there is one, that it takes the nearest, and who gets a flight
-  that two crews would work. A model checks 1,000 days on which flights share their numbers.
+- That a leg finds a retimed flight if there is one, and takes the nearest that's free. A model checks
+  1,000 days on which flights share their numbers, with no rides or past legs. Which of two retimed
+  crews gets a flight is only tested on a few examples.
 - Which reason a drop is given, when a crew gets more work, and the saved file. test/replanning.py
   audits 400 disrupted plans, and rolls three airlines through three weeks without losing a flight.
 - That a save is all or nothing, under simulated crashes and failing disks.
