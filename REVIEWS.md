@@ -81,3 +81,87 @@ These were all seen. README.md or NOTES.md allows each, but each could hurt a us
    07:00.
 7. **A saved file that's cut short between two trips is accepted.** The lost trips aren't listed as
    dropped, and new trips get their numbers.
+
+## 2027-01-07, a second review, at 32b02da
+The code hasn't changed, so the three bugs above are still open. That review was mostly of retiming.
+This one tried planning afresh, the rules file, and airlines unlike those of test/airline.py:
+- 10,796 random schedules of 8 to 150 flights, with zero and extreme settings, ties, and flights that
+  land where they left. All passed test/audit.py, none changed when it was kept, and no trip was
+  cheaper without one of its runs of rides.
+- About 80 odd settings, times and files, such as repeated keys, nulls, stray quotes and other
+  encodings, and `--save` onto an input or standard output. None showed a bug, but see 11 below.
+- All 598 of Python's zones, in nine years from 2026 to 9998. Only Canada's, Cuba's, Morocco's and
+  Western Sahara's differed. Python's data is older (2025b), so which is right couldn't be checked.
+- Shuttles, islands, long haul, 90 bases, trips of up to 100 duties, and schedules built from a known
+  cheap plan. Rolling 12 airlines forward a day at a time for two weeks lost no flight.
+
+There's one new bug, which is one of speed. No illegal trip, wrong sum or panic was seen.
+
+### Bug 4: an island airline's week takes minutes, and its month a quarter of an hour
+Four airports have a 20-minute flight to each other one, every 20 minutes from 06:00 to 20:40. Use
+examples/rules.json with `connection.min_minutes` set to 10, and this schedule, for 7 or 30 days:
+
+    import itertools, sys
+    print("flight,from,to,departs,arrives")
+    for day in range(1, int(sys.argv[1]) + 1):
+        for a, b in itertools.permutations(["AMS", "A", "B", "C"], 2):
+            for m in range(360, 1260, 20):
+                times = [f"2027-03-{day:02}T{t // 60:02}:{t % 60:02}+01:00" for t in (m, m + 20)]
+                print(f"{a}{b}{day}-{m}", a, b, *times, sep=",")
+
+**Right:** seconds for the week. README.md gives about 15 for a week of 4,000 flights, 50 for 7,500
+through busy hubs, and a minute or two for a month of 16,000. Keeping a plan takes a quarter as long.
+
+**Seen,** on a machine that plans test/airline.py's 3,912 flights in 3 s:
+
+| Run | Flights | Time |
+|-|-:|-:|
+| The week | 3,780 | 152 s |
+| The week again, with `--keep` and the plan just saved, so that there's nothing to plan | 3,780 | 166 s |
+| The month | 16,200 | 967 s |
+| The week, with the example's 30-minute connections | 3,780 | 36 s |
+| The week, with `trip.max_duties` set to 1 | 3,780 | 3 s |
+
+The week's plan passes the audit. The timetable needn't be regular: 20 aircraft that hop at random
+among four airports, on 3,183 flights of 15 to 30 minutes, took 155 s with no `duty.max_flights`.
+
+### For the owner to decide
+These go on from the list above. All were seen, and README.md or NOTES.md allows each.
+
+8. **Where crews stay out for a week or more, a plan can cost half as much again as it needs to.**
+   README.md warns of 20%, though not as a limit, and its worst for a large airline is 6.5%. The
+   script below writes 70 trips of N days, as a file that serves for both the flights and `--keep`.
+   Use examples/rules.json with `"trip": {"max_minutes": 1440 × N, "max_duties": N}`.
+
+   | N | Flights | Cost of the 70 trips, all kept | Planned afresh | Rides, where none is needed |
+   |-:|-:|-:|-:|-:|
+   | 4 | 1,120 | 669,594.10 | 669,593.80 | 0 |
+   | 7 | 1,960 | 1,205,094.10 | 1,400,639.87, or 16% more | 195 |
+   | 12 | 3,360 | 2,097,594.10 | 3,122,919.49, or 49% more | 885 |
+
+       import random, sys
+       days, rng = int(sys.argv[1]), random.Random(1)
+       print("trip,duty,role,flight,from,to,departs,arrives")
+       for trip in range(1, 71):
+           here, start = "AMS", rng.randrange(360, 700, 5)
+           for duty in range(1, days + 1):
+               for leg in range(4):
+                   to = rng.choice([f"S{i}" for i in range(15) if f"S{i}" != here])
+                   if (duty, leg) == (days, 3): to = "AMS"
+                   times = [f"2027-03-{trip % 7 + duty:02}T{t // 60:02}:{t % 60:02}+01:00"
+                            for t in (start + 130 * leg, start + 130 * leg + 90)]
+                   print(trip, duty, "work", f"F{trip}-{duty}-{leg}", here, to, *times, sep=",")
+                   here = to
+
+   Schedules built from one-day trips of eight or ten short flights came out 8 to 10% dearer.
+9. **A crew whose flight out was canceled still covers the flight home.** Save A1 AMS-OSL 08:00 and
+   A2 OSL-AMS 10:00. Take A1 out of the schedule, add another flight at 07:00 so that the file still
+   spans the morning, and plan from 08:05. The trip is `(kept)` and A2 counts as covered, with no
+   warning, though its crew never left AMS. README.md only warns of past legs that ran late.
+10. **Rolling a day at a time is dear.** With the example's rules and README.md's four days of
+    overlap, three airlines' two weeks cost 14 to 21% more than when planned at once. For a larger
+    one's two months, rolling by the week cost 3% more, and by the month 0.5%. README.md gives no cost
+    for rolling.
+11. **Two ditto marks in an ignored column hide the flights between them.** Add a `note` column to
+    examples/flights.csv, with a lone `"` on XA102's row and on XA301's. By CSV's rules that's one
+    quoted cell, so three flights are neither covered nor listed, and it says `5 of 7 flights`.
