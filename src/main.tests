@@ -981,3 +981,177 @@ test "no leg follows a flight across the start of the period" with scenarios {
     expect output.starts_with(heading) and output.ends_with("Trips: {tally}\n")
   })
 }
+
+const day_rules = `
+  {"bases": ["AMS"],
+   "connection": {"min_minutes": 30, "max_minutes": 240},
+   "duty": {"report_minutes": 60, "release_minutes": 15, "max_minutes": 780, "max_flights": 2},
+   "rest": {"min_minutes": 600},
+   "trip": {"max_minutes": 5760, "max_duties": 4},
+   "pay": {"per_hour": 300, "ride_percent": 50, "min_minutes_per_duty": 240},
+   "expenses": {"hotel_night": 450, "ride": 200, "allowance_per_hour": 12}}
+  `
+
+// Puts each time of day in these rows on the first of March.
+fn dated(rows: Str) -> Text {
+  lines = rows.lines().map(row => {
+    row.split(',').map(cell => if cell.has(':') { "2027-03-01T{cell}+01:00" } else { "{cell}" })
+  })
+
+  lines.map(cells => cells.join(",")).join("\n")
+}
+
+fn expect_day(rows: Str, published: Str, expected: CommandResult, from: Str? = none) {
+  options = if from is some(time) { "--from {dated(time)}" } else { "" }
+  with_published(dated(rows), plan_csv("") + dated(published), () => {
+    write_file("rules.json", day_rules)
+    expect plan_with("--keep plan.csv {options}") == expected
+  })
+}
+
+test "an unchanged trip keeps its flight, though it rides with a crew that lost one"
+    with scenarios {
+  rows = """
+    X,MAD,OSL,10:00,11:00
+    S,OSL,AMS,11:20,12:20
+    T,OSL,AMS,12:00,13:00
+    S,OSL,AMS,13:00,14:00
+    """
+
+  published = """
+    1,1,ride,A1,AMS,MAD,08:00,09:00
+    1,1,work,X,MAD,OSL,10:00,11:00
+    1,1,work,S,OSL,AMS,12:00,13:00
+    2,1,work,A1,AMS,MAD,08:00,09:00
+    2,1,ride,X,MAD,OSL,10:00,11:00
+    2,1,work,T,OSL,AMS,12:00,13:00
+    3,1,work,A3,AMS,OSL,08:00,09:00
+    3,1,work,S,OSL,AMS,11:20,12:20
+    4,1,work,A4,AMS,OSL,08:00,09:00
+    4,1,work,T,OSL,AMS,13:00,14:00
+    """
+
+  plan = """
+    Trip 1 (retimed) from AMS: 1 duty, 7:15 away, cost 1,487.00
+      Duty 1: report 2027-03-01 07:00, release 2027-03-01 14:15, 7:15 on duty, 2:00 flying
+        ride  A1  AMS 2027-03-01 08:00  MAD 2027-03-01 09:00  1:00
+        work  X   MAD 2027-03-01 10:00  OSL 2027-03-01 11:00  1:00
+        work  S   OSL 2027-03-01 13:00  AMS 2027-03-01 14:00  1:00
+      Pay 1,200.00 for 4:00, allowance 87.00, hotels 0.00, rides 200.00
+
+    Trip 2 (kept) from AMS: 1 duty, 6:15 away, cost 1,475.00
+      Duty 1: report 2027-03-01 07:00, release 2027-03-01 13:15, 6:15 on duty, 2:00 flying
+        work  A1  AMS 2027-03-01 08:00  MAD 2027-03-01 09:00  1:00
+        ride  X   MAD 2027-03-01 10:00  OSL 2027-03-01 11:00  1:00
+        work  T   OSL 2027-03-01 12:00  AMS 2027-03-01 13:00  1:00
+      Pay 1,200.00 for 4:00, allowance 75.00, hotels 0.00, rides 200.00
+
+    Trip 3 (kept) from AMS: 1 duty, 5:35 away, cost 1,267.00
+      Duty 1: report 2027-03-01 07:00, release 2027-03-01 12:35, 5:35 on duty, 2:00 flying
+        work  A3  AMS 2027-03-01 08:00  OSL 2027-03-01 09:00  1:00
+        work  S   OSL 2027-03-01 11:20  AMS 2027-03-01 12:20  1:00
+      Pay 1,200.00 for 4:00, allowance 67.00, hotels 0.00, rides 0.00
+
+    Dropped trips
+      Trip 4: T isn't scheduled as saved; its crew is at OSL
+
+    4 of 4 flights covered by 3 trips, with 0 hotel nights and 2 rides
+    Total cost 4,229.00: pay 3,600.00, allowance 229.00, hotels 0.00, rides 400.00
+    Trips: 3 kept, 1 dropped, 0 new
+    """
+
+  expect_day(rows, published, printed(plan), from: "09:00")
+}
+
+test "the nearer crew gets a flight that's the second choice of two" with scenarios {
+  rows = """
+    A1,AMS,OSL,10:00,11:00
+    A2,AMS,OSL,11:00,12:00
+    A3,AMS,OSL,11:30,12:30
+    S,OSL,AMS,13:20,14:20
+    S,OSL,AMS,14:00,15:00
+    """
+
+  published = """
+    1,1,work,A1,AMS,OSL,10:00,11:00
+    1,1,work,S,OSL,AMS,12:00,13:00
+    2,1,work,A2,AMS,OSL,11:00,12:00
+    2,1,work,S,OSL,AMS,13:30,14:30
+    3,1,work,A3,AMS,OSL,11:30,12:30
+    3,1,work,S,OSL,AMS,13:20,14:20
+    """
+
+  plan = """
+    Trip 4 (new) from AMS: 1 duty, 5:35 away, cost 1,467.00
+      Duty 1: report 2027-03-01 09:00, release 2027-03-01 14:35, 5:35 on duty, 1:00 flying
+        work  A1  AMS 2027-03-01 10:00  OSL 2027-03-01 11:00  1:00
+        ride  S   OSL 2027-03-01 13:20  AMS 2027-03-01 14:20  1:00
+      Pay 1,200.00 for 4:00, allowance 67.00, hotels 0.00, rides 200.00
+
+    Trip 2 (retimed) from AMS: 1 duty, 5:15 away, cost 1,263.00
+      Duty 1: report 2027-03-01 10:00, release 2027-03-01 15:15, 5:15 on duty, 2:00 flying
+        work  A2  AMS 2027-03-01 11:00  OSL 2027-03-01 12:00  1:00
+        work  S   OSL 2027-03-01 14:00  AMS 2027-03-01 15:00  1:00
+      Pay 1,200.00 for 4:00, allowance 63.00, hotels 0.00, rides 0.00
+
+    Trip 3 (kept) from AMS: 1 duty, 4:05 away, cost 1,249.00
+      Duty 1: report 2027-03-01 10:30, release 2027-03-01 14:35, 4:05 on duty, 2:00 flying
+        work  A3  AMS 2027-03-01 11:30  OSL 2027-03-01 12:30  1:00
+        work  S   OSL 2027-03-01 13:20  AMS 2027-03-01 14:20  1:00
+      Pay 1,200.00 for 4:00, allowance 49.00, hotels 0.00, rides 0.00
+
+    Dropped trips
+      Trip 1: S isn't scheduled as saved
+
+    5 of 5 flights covered by 3 trips, with 0 hotel nights and 1 ride
+    Total cost 3,979.00: pay 3,600.00, allowance 179.00, hotels 0.00, rides 200.00
+    Trips: 2 kept, 1 dropped, 1 new
+    """
+
+  expect_day(rows, published, printed(plan))
+}
+
+test "a trip is dropped for its own fault if no kept crew works its flight" with scenarios {
+  rows = """
+    S,AMS,OSL,08:00,09:00
+    A3,AMS,OSL,11:00,12:00
+    B1,OSL,AMS,11:00,12:00
+    T,OSL,AMS,12:00,13:00
+    """
+
+  published = """
+    1,1,work,S,AMS,OSL,08:00,09:00
+    1,1,work,B1,OSL,AMS,11:00,12:00
+    2,1,work,S,AMS,OSL,09:00,10:00
+    2,1,work,T,OSL,AMS,12:00,13:00
+    3,1,work,A3,AMS,OSL,11:00,12:00
+    3,1,work,T,OSL,AMS,13:00,14:00
+    """
+
+  plan = """
+    Trip 1 (kept) from AMS: 1 duty, 5:15 away, cost 1,263.00
+      Duty 1: report 2027-03-01 07:00, release 2027-03-01 12:15, 5:15 on duty, 2:00 flying
+        work  S   AMS 2027-03-01 08:00  OSL 2027-03-01 09:00  1:00
+        work  B1  OSL 2027-03-01 11:00  AMS 2027-03-01 12:00  1:00
+      Pay 1,200.00 for 4:00, allowance 63.00, hotels 0.00, rides 0.00
+
+    Trip 4 (new) from AMS: 1 duty, 6:15 away, cost 1,475.00
+      Duty 1: report 2027-03-01 07:00, release 2027-03-01 13:15, 6:15 on duty, 1:00 flying
+        ride  S  AMS 2027-03-01 08:00  OSL 2027-03-01 09:00  1:00
+        work  T  OSL 2027-03-01 12:00  AMS 2027-03-01 13:00  1:00
+      Pay 1,200.00 for 4:00, allowance 75.00, hotels 0.00, rides 200.00
+
+    Dropped trips
+      Trip 2: S isn't scheduled as saved
+      Trip 3: it breaks connection.min_minutes
+
+    Uncovered flights
+      A3  AMS 2027-03-01 11:00  OSL 2027-03-01 12:00  1:00  its crew couldn't get back to base within the limits
+
+    3 of 4 flights covered by 2 trips, with 0 hotel nights and 1 ride
+    Total cost 2,738.00: pay 2,400.00, allowance 138.00, hotels 0.00, rides 200.00
+    Trips: 1 kept, 2 dropped, 1 new
+    """
+
+  expect_day(rows, published, printed(plan))
+}
