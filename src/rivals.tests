@@ -68,6 +68,24 @@ test "if two crews each lose a flight to the other, the first is kept" {
   expect outcome(two_crews, [out(930), home(1210)]) == ["1: 9:30 12:10"]
 }
 
+test "if three crews each lose a flight to another, the first is kept, though it's the farthest" {
+  saved = [
+    crew(1, [out(800), home(1100)]),
+    crew(2, [out(900), home(1200)]),
+    crew(3, [out(930), home(1230)]),
+  ]
+
+  expect outcome(saved, [out(900), home(1230)]) == ["1: 9:00 12:30"]
+}
+
+test "if a flight's winner can't get home without the loser's work, both are dropped" {
+  (first, hop) = (work("AMS", "CPH", at(0, 800), 60), work("CPH", "OSL", at(0, 1000), 60))
+  loser = trip([[Leg { ..first, role: :ride }, hop, Leg { flight: home(1200), role: :work }]])
+  winner = trip([[first, Leg { ..hop, role: :ride }, Leg { flight: home(1300), role: :work }]])
+  saved = [Trip { ..loser, number: 1 }, Trip { ..winner, number: 2 }]
+  expect outcome(saved, [first.flight, hop.flight, home(1300)], stranded: [hop.flight]).is_empty()
+}
+
 test "if two crews each lose a flight to the other, and have second choices, both are kept" {
   saved = [two_crews[0], crew(2, [out(900), home(1300)])]
   expect outcome(saved, [out(800), out(1010), home(1030), home(1300)])
