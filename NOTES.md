@@ -1,9 +1,6 @@
 # Notes
 
 ## Open questions
-- Who gets a flight that two published crews would both follow and work? By rule 1, only one can.
-  For now it's the kept crew whose saved departure is nearest, and the earlier on a tie. The other
-  leg follows the nearest that's free, or else its trip is dropped as not scheduled as saved.
 - Should a leg follow a flight that's retimed across `--from`? For now it doesn't, by rule 15. If the
   flight has moved into the past, it's as good as canceled. If a past leg's flight has moved into the
   period, the leg counts as flown, and the flight is planned again as one that has no crew.
@@ -32,6 +29,8 @@
 16. Bad input or a failed write leaves the `--save` file untouched.
 17. A kept trip is marked as retimed exactly when one of its departures or arrivals differs from the
     saved one.
+18. Of the kept crews that would work one flight, the nearest saved departure gets it, and the
+    earlier on a tie. That goes for second choices too, but they never beat a first choice.
 
 ## Other rules
 - The schedule doesn't repeat. Flights are dated and flown once, so one near either end of the
@@ -71,8 +70,8 @@
 - A crew that has lost a flight and found another goes back if the winner is dropped, but only if it
   legally can.
 - A ride follows its nearest flight, whoever works it.
-- A dropped trip holds no flight against another. If two trips each lose a flight to the other, and
-  only one can be kept, it's the one with the lower number. But if a flight's winner can't get
-  home without the loser's work, both are dropped.
+- A dropped trip holds no flight against another. If several trips each lose a flight to another of
+  them, and only one can be kept, it's the one with the lowest number. But if a flight's winner
+  can't get home without the loser's work, both are dropped.
 - A kept crew never moves a layover or drops a ride in order to take over a new trip.
 - A saved file is refused if a trip's number, or one that a new trip needs, is 2^63 or more.

@@ -18,23 +18,23 @@ pub fn Timetable.new(flights: [Flight], period: Period) -> Timetable {
 fn service(flight: Flight) -> (Text, Text, Text) { (flight.number, flight.from, flight.to) }
 
 // The trip at today's times, and in the schedule's offsets. A leg stays as it was saved if it's
-// past, or has no flight to follow. No work moves to a flight that another crew has `taken`.
-pub fn Timetable.retime(self, saved: Trip, taken: Set<Flight>) -> Trip {
+// past, or has no flight to follow. Work only moves from a saved flight to one that it `may_have`.
+pub fn Timetable.retime(self, saved: Trip, may_have: fn(Flight, Flight) -> Bool) -> Trip {
   claim is_retiming(result, saved, @period)
 
   duties = saved.duties.map(duty => Duty {
-    legs: duty.legs.map(leg => Leg { ..leg, flight: @follow(leg, taken) else leg.flight }),
+    legs: duty.legs.map(leg => Leg { ..leg, flight: @follow(leg, may_have) else leg.flight }),
   })
 
   Trip { ..saved, duties, is_retimed: has_new_times(duties, saved.duties) }
 }
 
-fn Timetable.follow(self, leg: Leg, taken: Set<Flight>) -> Flight? {
+fn Timetable.follow(self, leg: Leg, may_have: fn(Flight, Flight) -> Bool) -> Flight? {
   claim if result is some(flight) { may_follow(leg.flight, flight, @period) }
 
   saved = leg.flight
   choices = @near(saved).filter(flight => {
-    leg.role == :ride or has_same_times(saved, flight) or not taken.has(flight)
+    leg.role == :ride or has_same_times(saved, flight) or may_have(saved, flight)
   })
 
   choices.min_by(flight => (shift(saved, flight), flight.departs))

@@ -10,7 +10,8 @@ fn home_by(flight: Flight, role: Role, is_retimed: Bool = false) -> Trip {
 }
 
 fn retime_home(role: Role, flights: [Flight], taken: [Flight] = [], start: Int = 0) -> Trip {
-  Timetable(flights + [out], Period { start }).retime(home_by(home, role), Set.of(taken))
+  Timetable(flights + [out], Period { start })
+    .retime(home_by(home, role), (_, flight) => not taken.has(flight))
 }
 
 test "a leg follows a departure by up to two hours, and an arrival by any amount" {

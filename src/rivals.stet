@@ -2,7 +2,7 @@
 import ./keeping
 import ./legality
 import ./period { Period }
-import ./retiming { Timetable, are_retimings }
+import ./retiming { Timetable, are_retimings, is_retiming }
 import ./rules { Rules }
 import ./schedule { Flight }
 import ./trips { Trip }
@@ -10,8 +10,6 @@ import ./trips { Trip }
 // `published` has every saved trip at today's times, and `kept` has those that can still be flown.
 pub data Settled { published: List<Trip>, kept: List<Trip> }
 
-// A crew that can't be kept holds no flight against another. Only `keep` knows which those are, so
-// it's asked again after each change.
 pub fn settle(
   saved: [Trip],
   flights: [Flight],
@@ -22,24 +20,22 @@ pub fn settle(
   claim are_retimings(result.published, saved, period)
 
   timetable = Timetable(flights, period)
-  contest = Contest { saved, flights, stranded, rules, period, timetable }
-  nearest = contest.keep(saved.map(trip => timetable.retime(trip, Set())))
-  beaten = contest.beaten_bids(nearest)
-  if beaten.is_empty() { return nearest }
+  nearest = saved.map(trip => timetable.retime(trip, (_, _) => true))
+  first_choices = Map.of(work_of(nearest, saved), work => (work.saved, work.flight))
+  contest = Contest { saved, flights, stranded, rules, period, timetable, first_choices }
 
-  // A beaten leg follows nothing for now, so that its second choice can't beat another's first.
-  var barred = List.filled(saved.size, Set<Flight>())
-  for bid in beaten { barred[bid.crew].extend(timetable.near(bid.saved)) }
-  var settled = contest.keep(List.filled_by(saved.size, i => timetable.retime(saved[i], barred[i])))
+  // Handing out flights ends any deadlock. Crews that it had shut out then get to bid again.
+  var settled = contest.keep(nearest)
+  for _ in 0..2 {
+    contest.run_rounds(edit settled)
+    contest.hand_out_free_flights(edit settled, nearest)
+  }
 
-  // A loser holds the flights that it did win until it has had its turn to find the others.
-  losers = Set.of(beaten.map(bid => bid.crew)).keys().sorted()
-  contest.retry(edit settled, losers, holding: nearest.kept_numbers())
-  contest.retry(edit settled, losers, holding: Set())
   settled
 }
 
-// A crew is known by its saved trip's position.
+// A crew is known by its saved trip's position. `first_choices` has the nearest flight to each that
+// was saved as work.
 type Contest {
   saved: [Trip],
   flights: [Flight],
@@ -47,6 +43,7 @@ type Contest {
   rules: read Rules,
   period: Period,
   timetable: read Timetable,
+  first_choices: Map<Flight, Flight>,
 }
 
 fn Contest.keep(self, take published: List<Trip>) -> Settled {
@@ -54,61 +51,149 @@ fn Contest.keep(self, take published: List<Trip>) -> Settled {
   Settled { published, kept }
 }
 
-// A crew would work `flight` in place of the one that was `saved`.
-data Bid { crew: Int, saved: Flight, flight: Flight }
+fn Settled.kept_numbers(self) -> Set<Int> { Set.of(@kept.map(trip => trip.number)) }
 
-// Returns the bids for flights to which a kept crew's saved departure is nearer. No two crews were
-// saved as working one departure, so a leg that hasn't moved is never beaten.
-fn Contest.beaten_bids(self, settled: Settled) -> List<Bid> {
-  var bids = List<Bid>()
-  for crew, trip in settled.published {
-    saved = @saved[crew].flights(:work)
-    for i, flight in trip.flights(:work) { bids.push(Bid { crew, saved: saved[i], flight }) }
+// A crew would work `flight` in place of the one that was `saved`.
+data Work { crew: Int, saved: Flight, flight: Flight }
+
+fn work_of(trips: [Trip], saved: [Trip]) -> List<Work> {
+  var all = List<Work>()
+  for crew, trip in trips {
+    was = saved[crew].flights(:work)
+    for i, flight in trip.flights(:work) { all.push(Work { crew, saved: was[i], flight }) }
   }
 
-  bids.sort_by(bid => (retiming.shift(bid.saved, bid.flight), bid.saved.departs))
+  all
+}
+
+// A crew that can't be kept holds no flight against another. More work is left out too, since a
+// rider gives that up to a crew that was published to work it.
+fn Contest.held_work(self, settled: Settled) -> List<Work> {
   kept = settled.kept_numbers()
-  var won = Set<Flight>(), beaten = List<Bid>()
-  for bid in bids {
-    if won.has(bid.flight) {
-      beaten.push(bid)
-    } else if kept.has(@saved[bid.crew].number) {
-      won.add(bid.flight)
+  work_of(settled.published, @saved).filter(work => kept.has(@saved[work.crew].number))
+}
+
+// The lowest bid for a flight wins. No two legs were saved as working one departure, so there are
+// no ties, and a leg that hasn't moved is never outbid.
+data Bid { is_second_choice: Bool, shift: Int, saved_departure: Int }
+
+Bid is Ordered
+
+fn Contest.bid(self, saved: Flight, flight: Flight) -> Bid {
+  Bid {
+    is_second_choice: flight != saved and @first_choices.get(saved) != flight,
+    shift: retiming.shift(saved, flight),
+    saved_departure: saved.departs,
+  }
+}
+
+// The winning bid for each flight that's held, by the flight's identity.
+type Winners = Map<(Text, Text, Int), Bid>
+
+fn Contest.winners(self, held: [Work], take earlier: Winners = Map()) -> Winners {
+  var winners = earlier
+  for work in held {
+    if @can_win(work.saved, work.flight, winners) {
+      winners[work.flight.identity()] = @bid(work.saved, work.flight)
     }
   }
 
-  beaten
+  winners
 }
 
-// Each loser in turn follows the nearest flights that aren't the work of another trip that's kept
-// or `holding`. It gets them if that costs no kept crew its trip or its work.
-fn Contest.retry(self, edit settled: Settled, losers: [Int], holding: Set<Int>) {
+fn Contest.can_win(self, saved: Flight, flight: Flight, winners: Winners) -> Bool {
+  winners.get(flight.identity()) is not some(best) or @bid(saved, flight) <= best
+}
+
+// Crews that stand in each other's way would win and lose their flights by turns, for ever. So
+// after this many rounds no bid is withdrawn, and the flights that this leaves free are handed out
+// later.
+const open_rounds = 12
+
+// In each round, every crew follows the nearest flights that it can win. That changes which crews
+// are kept, and so which flights are held. It ends when nobody moves.
+fn Contest.run_rounds(self, edit settled: Settled) {
   proved require are_retimings(settled.published, @saved, @timetable.period)
   claim are_retimings(settled.published, @saved, @timetable.period)
 
-  var has_changed = true
-  while has_changed {
-    has_changed = false
-    for crew in losers {
-      var others = holding.union(settled.kept_numbers())
-      others.retain(number => number != @saved[crew].number)
-      trip = @timetable.retime(@saved[crew], Set.of(settled.work_of(others)))
-      if trip == settled.published[crew] or not legality.is_legal(trip, @rules) { continue }
+  var winners = Winners(), round = 0
+  loop {
+    winners = @winners(@held_work(settled), if round < open_rounds { Map() } else { winners })
+    next = List.filled_by(@saved.size, crew => {
+      @follow(crew, settled.published[crew], (saved, flight) => @can_win(saved, flight, winners))
+    })
 
+    if next == settled.published { return }
+    settled = @keep(next)
+    round += 1
+  }
+}
+
+// A crew's trip on the nearest flights that it may have. If it can't fly those, it stays on its
+// `present` ones if it may, and otherwise takes no second choice.
+fn Contest.follow(self, crew: Int, present: Trip, may_have: fn(Flight, Flight) -> Bool) -> Trip {
+  proved require 0 <= crew < @saved.size, is_retiming(present, @saved[crew], @timetable.period)
+  claim is_retiming(result, @saved[crew], @timetable.period)
+
+  trip = @timetable.retime(@saved[crew], may_have)
+  if legality.is_legal(trip, @rules) { return trip }
+
+  may_stay = work_of([present], [@saved[crew]]).all(work => {
+    choices = @timetable.near(work.saved).filter(flight => may_have(work.saved, flight))
+    if choices.is_empty() { work.flight == work.saved } else { choices.has(work.flight) }
+  })
+
+  if may_stay and legality.is_legal(present, @rules) { return present }
+  @timetable.retime(@saved[crew], (saved, flight) => {
+    may_have(saved, flight) and not @bid(saved, flight).is_second_choice
+  })
+}
+
+// Each crew that has lost a flight follows the nearest that are free. Those that no other such crew
+// outbids go first. If none of them can, it's the first by number that isn't kept yet.
+fn Contest.hand_out_free_flights(self, edit settled: Settled, nearest: [Trip]) {
+  proved require are_retimings(settled.published, @saved, @timetable.period)
+  claim are_retimings(settled.published, @saved, @timetable.period)
+
+  var tried = List<List<Trip>>()
+  loop {
+    hopes = @on_free_flights(settled, nearest)
+    movers = List.filled_by(hopes.size, i => i).filter(i => hopes[i] != settled.published[i])
+    moves = movers.map(crew => hopes[crew])
+    if moves.is_empty() or tried.has(moves) { return }
+    tried.push(moves)
+
+    (outbid, kept) = (@outbid_crews(@keep(hopes)), settled.kept_numbers())
+    var has_moved = false
+    for crew in movers.sorted_by(crew => (outbid.has(crew), kept.has(@saved[crew].number))) {
+      if has_moved and outbid.has(crew) { break }
       var published = settled.published
-      published[crew] = trip
+      published[crew] = hopes[crew]
       trial = @keep(published)
-      work = trial.work_of(trial.kept_numbers())
-      if Set.of(work).size == work.size and trial.kept_numbers().has_all(settled.kept_numbers()) {
-        (settled, has_changed) = (trial, true)
+      if @outbid_crews(trial).is_empty() and trial.kept_numbers().has_all(settled.kept_numbers()) {
+        (settled, has_moved) = (trial, true)
       }
     }
   }
 }
 
-fn Settled.kept_numbers(self) -> Set<Int> { Set.of(@kept.map(trip => trip.number)) }
+fn Contest.on_free_flights(self, settled: Settled, nearest: [Trip]) -> List<Trip> {
+  proved require are_retimings(settled.published, @saved, @timetable.period)
+  claim are_retimings(result, @saved, @timetable.period)
 
-// More work is left out, since a rider gives that up to a crew that was published to work it.
-fn Settled.work_of(self, numbers: Set<Int>) -> List<Flight> {
-  @published.filter(trip => numbers.has(trip.number)).flat_map(trip => trip.flights(:work))
+  winners = @winners(@held_work(settled))
+  List.filled_by(@saved.size, crew => {
+    present = settled.published[crew]
+    if present == nearest[crew] { return present }
+    @follow(crew, present, (saved, flight) => {
+      winners.get(flight.identity()) is not some(best) or best == @bid(saved, flight)
+    })
+  })
+}
+
+// The crews that would be a flight's second working crew.
+fn Contest.outbid_crews(self, settled: Settled) -> Set<Int> {
+  held = @held_work(settled)
+  winners = @winners(held)
+  Set.of(held.filter(work => not @can_win(work.saved, work.flight, winners)).map(work => work.crew))
 }

@@ -98,6 +98,17 @@ test "a crew gets a flight back if the crew that won it loses another" {
     == ["2: 10:30 12:00", "3: 9:00 14:00"]
 }
 
+test "a crew that's kept on its second choice doesn't take a flight that would keep another" {
+  saved = [
+    crew(1, [out(1100), home(1300)]),
+    crew(2, [out(900), home(1330)]),
+    crew(3, [out(830), home(1130)]),
+  ]
+
+  expect outcome(saved, [out(830), out(1100), home(1330), home(1350)])
+    == ["1: 11:00 13:50", "2: 8:30 13:30"]
+}
+
 test "a trip is dropped if two of its own legs follow one flight" {
   twice = crew(1, [out(800), home(930), out(1100), home(1230)])
   expect outcome([twice], [out(930), home(1100)]).is_empty()
