@@ -1155,3 +1155,98 @@ test "a trip is dropped for its own fault if no kept crew works its flight" with
 
   expect_day(rows, published, printed(plan))
 }
+
+const morning_trip = """
+  1,1,work,A1,AMS,OSL,08:00,09:00
+  1,1,work,A2,OSL,AMS,09:40,10:40
+  """
+
+test "a flight that's delayed into the period keeps its one crew" with scenarios {
+  rows = """
+    A1,AMS,OSL,08:10,09:10
+    A2,OSL,AMS,09:40,10:40
+    """
+
+  plan = """
+    Trip 1 (retimed) from AMS: 1 duty, 3:45 away, cost 1,245.00
+      Duty 1: report 2027-03-01 07:10, release 2027-03-01 10:55, 3:45 on duty, 2:00 flying
+        work  A1  AMS 2027-03-01 08:10  OSL 2027-03-01 09:10  1:00
+        work  A2  OSL 2027-03-01 09:40  AMS 2027-03-01 10:40  1:00
+      Pay 1,200.00 for 4:00, allowance 45.00, hotels 0.00, rides 0.00
+
+    2 of 2 flights covered by 1 trip, with 0 hotel nights and 0 rides
+    Total cost 1,245.00: pay 1,200.00, allowance 45.00, hotels 0.00, rides 0.00
+    Trips: 1 kept, 0 dropped, 0 new
+    """
+
+  expect_day(rows, morning_trip, printed(plan), from: "08:05")
+}
+
+test "a past flight that lands late breaks its crew's connection" with scenarios {
+  rows = """
+    A1,AMS,OSL,08:00,09:20
+    A2,OSL,AMS,09:40,10:40
+    """
+
+  plan = """
+    Dropped trips
+      Trip 1: it breaks connection.min_minutes; its crew is at OSL
+
+    Uncovered flights
+      A2  OSL 2027-03-01 09:40  AMS 2027-03-01 10:40  1:00  no crew can get there and fly it within the limits
+
+    0 of 1 flight covered by 0 trips, with 0 hotel nights and 0 rides
+    Total cost 0.00: pay 0.00, allowance 0.00, hotels 0.00, rides 0.00
+    Trips: 0 kept, 1 dropped, 0 new
+    """
+
+  expect_day(rows, morning_trip, printed(plan), from: "08:30")
+}
+
+test "a trip that was saved as wholly past is under way if its last flight is delayed"
+    with scenarios {
+  rows = """
+    A1,AMS,OSL,08:15,09:15
+    A2,OSL,AMS,09:50,10:50
+    """
+
+  plan = """
+    Trip 1 (retimed) from AMS: 1 duty, 3:50 away, cost 1,246.00
+      Duty 1: report 2027-03-01 07:15, release 2027-03-01 11:05, 3:50 on duty, 2:00 flying
+        work  A1  AMS 2027-03-01 08:15  OSL 2027-03-01 09:15  1:00
+        work  A2  OSL 2027-03-01 09:50  AMS 2027-03-01 10:50  1:00
+      Pay 1,200.00 for 4:00, allowance 46.00, hotels 0.00, rides 0.00
+
+    1 of 1 flight covered by 1 trip, with 0 hotel nights and 0 rides
+    Total cost 1,246.00: pay 1,200.00, allowance 46.00, hotels 0.00, rides 0.00
+    Trips: 1 kept, 0 dropped, 0 new
+    """
+
+  expect_day(rows, morning_trip, printed(plan), from: "09:45")
+}
+
+test "a wholly past trip holds its flight against a crew under way" with scenarios {
+  rows = """
+    A3,AMS,OSL,07:30,08:30
+    A1,AMS,OSL,08:00,09:00
+    A2,OSL,AMS,09:30,10:30
+    """
+
+  published = """
+    2,1,work,A3,AMS,OSL,07:30,08:30
+    2,1,work,A2,OSL,AMS,10:30,11:30
+    1,1,work,A1,AMS,OSL,08:00,09:00
+    1,1,work,A2,OSL,AMS,09:40,10:40
+    """
+
+  plan = """
+    Dropped trips
+      Trip 2: A2 isn't scheduled as saved; its crew is at OSL
+
+    0 of 0 flights covered by 0 trips, with 0 hotel nights and 0 rides
+    Total cost 0.00: pay 0.00, allowance 0.00, hotels 0.00, rides 0.00
+    Trips: 0 kept, 1 dropped, 0 new
+    """
+
+  expect_day(rows, published, printed(plan), from: "09:35")
+}
