@@ -1,15 +1,17 @@
 // Checks who gets each flight against a slow model, on days when flights share their numbers.
 import random { Rng }
+import ./drops
 import ./keeping
 import ./legality
 import ./period { Period }
+import ./planner { make_plan }
 import ./rivals
 import ./rules { Rules }
 import ./samples { at, moved, usual_rules }
 import ./schedule { Airport, Flight }
 import ./trips { Leg, Trip }
 
-data Day { saved: List<Trip>, flights: List<Flight>, rules: Rules, period: Period = Period {} }
+data Day { saved: List<Trip>, flights: List<Flight>, rules: Rules, period: Period }
 
 // Five crews fly to OSL and home, some by way of MAD. One that's on another's flight rides it.
 fn disrupted_day(edit rng: Rng) -> Day {
@@ -42,6 +44,11 @@ fn disrupted_day(edit rng: Rng) -> Day {
     saved: saved.filter(trip => trip.leg_count(:work) > 0),
     flights: flights.values().sorted_by(flight => flight.departs),
     rules,
+    period: if rng.chance(0.5) {
+      Period { start: at(0, 800) + 10 * rng.below(36) }
+    } else {
+      Period {}
+    },
   }
 }
 
@@ -81,7 +88,8 @@ fn Day.supposing(self, kept: [Int]) -> List<Trip> {
     if placed.has((wish.crew, wish.leg)) or (is_work and held.has(wish.flight)) { continue }
     placed.add((wish.crew, wish.leg))
     trips[wish.crew].duties[0].legs[wish.leg].flight = wish.flight
-    if is_work and kept.has(trips[wish.crew].number) { held.add(wish.flight) }
+    holds = kept.has(trips[wish.crew].number) or @period.is_past(wish.flight)
+    if is_work and holds { held.add(wish.flight) }
   }
 
   trips
@@ -120,7 +128,9 @@ fn bit(number: Int) -> Int { 1 << (number - 1) }
 fn Day.on_free_flights(self, saved: Trip, settled: rivals.Settled) -> Trip {
   held = settled.published.flat_map(other => {
     is_kept = settled.kept.any(trip => trip.number == other.number)
-    other.flights(:work).filter(_ => other.number != saved.number and is_kept)
+    other.flights(:work).filter(flight => {
+      other.number != saved.number and (is_kept or @period.is_past(flight))
+    })
   })
 
   legs = saved.legs().map(leg => {
@@ -135,7 +145,7 @@ fn journey(trip: Trip) -> (Int, List<Flight>) { (trip.number, trip.legs().map(le
 
 test "the fair outcome's trips are kept, and no trip is told that a flight is gone if it's free" {
   set_time_limit(120s)
-  var rng = random.new(each(0..4000))
+  var rng = random.new(each(0..8000))
   day = disrupted_day(edit rng)
   stranded = day.flights.filter(flight => flight.from == "MAD")
   settled = rivals.settle(day.saved, day.flights, stranded, day.rules, day.period)
@@ -158,4 +168,33 @@ test "the fair outcome's trips are kept, and no trip is told that a flight is go
   // A crew that has lost a flight may be kept as well, on those that are left.
   expect day.has_close_rivals()
     or fair.all(trip => settled.kept.any(kept => journey(kept) == journey(trip)))
+}
+
+test "wherever the period starts, kept crews are on the schedule's flights, and one works each" {
+  set_time_limit(120s)
+  var rng = random.new(each(0..2000))
+  day = disrupted_day(edit rng)
+  (plan, _, retimed) = make_plan(day.flights, day.rules, day.period, day.saved)
+  _ = drops.explain(retimed, plan)
+
+  left_out = retimed.filter(before => not plan.trips.any(trip => trip.number == before.number))
+  flown = left_out.flat_map(trip => trip.flights(:work)).filter(leg => day.period.is_past(leg))
+  worked = (plan.trips.flat_map(trip => trip.flights(:work)) + flown).map(leg => leg.identity())
+  expect Set.of(worked).size == worked.size
+
+  var may_change = false
+  for trip in plan.trips {
+    expect legality.is_legal(trip, day.rules)
+    for leg in trip.legs().filter(leg => not day.flights.has(leg.flight)) {
+      expect day.period.is_past(leg.flight)
+      for lost in day.choices(leg.flight) {
+        expect leg.role == :work and worked.has(lost.identity())
+        if flown.any(flight => flight.identity() == lost.identity()) { may_change = true }
+      }
+    }
+  }
+
+  again = make_plan(day.flights, day.rules, day.period, plan.trips).0.trips
+  expect may_change
+    or again == plan.trips.map(trip => Trip { ..trip, status: :kept, is_retimed: false })
 }

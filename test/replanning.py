@@ -70,11 +70,11 @@ def kept_label(is_retimed, has_more_work):
 
 
 def audit_replan(flights_csv, rules_json, published, start, output, saved):
-    """Flights may have been canceled, added or retimed, but not from the past into the period."""
+    """Flights may have been canceled, added or retimed, on either side of the start."""
     rules, start = read_rules(rules_json), start or START
-    flights = {n: f for n, f in read_flights(flights_csv, rules).items() if f["departs"] >= start}
-    was = read_flights(published, rules)
-    past = {n: f for n, f in was.items() if f["departs"] < start}
+    scheduled, was = read_flights(flights_csv, rules), read_flights(published, rules)
+    flights = {n: f for n, f in scheduled.items() if f["departs"] >= start}
+    past = {n: f for n, f in (was | scheduled).items() if f["departs"] < start}
     before, after = read_trips(published), read_trips(saved)
     known, uncovered = flights | past, set(flights) - worked(saved)
     followed = {
@@ -86,7 +86,7 @@ def audit_replan(flights_csv, rules_json, published, start, output, saved):
 
     labels, drops = dict.fromkeys(after, "new"), []
     for number, legs in sorted(before.items()):
-        flown = [name for _, _, name in legs if name in past]
+        flown = [name for _, _, name in legs if name in past and name in followed]
         reason = reason_to_drop(legs, followed, uncovered, rules)
         assert (number in after) == (len(flown) < len(legs) and not reason), number
         if number in after:
@@ -130,8 +130,8 @@ def moved(row, minutes, longer=0):
 
 def retime(row, start, rng):
     minutes = rng.choice([-121, -120, -30, -5, 0, 5, 10, 30, 120, 121])
-    if start and datetime.fromisoformat(row.split(",")[3]) < start:
-        minutes = -abs(minutes)  # The audit knows a flight by its name, so it has to stay past.
+    if start and datetime.fromisoformat(row.split(",")[3]) < start and abs(minutes) > 120:
+        row = "N" + row  # Its old leg counts as flown, and the audit needs a name for each.
     return moved(row, minutes, longer=rng.choice([-10, 0, 0, 15]))
 
 
