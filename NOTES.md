@@ -1,12 +1,11 @@
 # Notes
 
 ## Open questions
-- Should a leg follow a flight that's retimed across `--from`? For now it doesn't, by rule 15. If the
-  flight has moved into the past, it's as good as canceled. If a past leg's flight has moved into the
-  period, the leg counts as flown, and the flight is planned again as one that has no crew.
+None.
 
 ## Rules that must always hold
 1. Every flight in the period has exactly one working crew or is listed as uncovered, and never both.
+   No past flight has two working crews either.
 2. Every trip leaves from its own base and returns to it, and each leg leaves from where the last
    one landed.
 3. Every trip meets all the supplied limits, to the minute, by real clocks where airports have zones.
@@ -24,8 +23,9 @@
     its journey and all its work. Where two would work one flight, rule 1 comes first.
 13. Keeping trips never leaves uncovered a flight that the same run without `--keep` covers.
 14. Keeping a plan just saved, with the same schedule, rules and TIME, changes no trip and adds none.
-15. The past doesn't change. No new trip works or rides a past flight, and saved past legs stay as
-    saved and count toward every limit.
+    But a past leg that lost a flight to a trip that wasn't saved again may now follow it.
+15. No new trip works or rides a past flight, and no past ride becomes work. A kept trip meets every
+    limit at the schedule's times, past or not.
 16. Bad input or a failed write leaves the `--save` file untouched.
 17. A kept trip is marked as retimed exactly when one of its departures or arrivals differs from the
     saved one.
@@ -59,19 +59,21 @@
 - An unknown setting is refused. An airport that the rules name but no flight touches gets a warning.
 - So that costs can't overflow, a setting is at most 100,000 minutes, 100 duties or flights, 100
   percent or a price of 100,000,000. Prices and percents have at most two decimals.
-- Two saved rows are for one flight if they have the same number, origin and instant of departure.
+- Two saved rows are for one flight if they have the same number, airports and instant of departure.
 - A saved file's other columns are ignored, and aren't saved again. Its past trips have to be well
   formed too.
-- At an airport with no zone, a kept leg that isn't past goes by the schedule's offset.
+- At an airport with no zone, a kept leg that's in the schedule goes by the schedule's offset.
 - The warnings look at the whole schedule, past or not, and at the past legs of trips under way.
 - If several kept crews could cover a flight that they ride, the work is shared out so that no trip
   is dropped that could be kept. Cost doesn't decide which crew gets it.
 - A leg doesn't pass over its nearest flight to meet a limit. The trip is dropped for that limit.
 - A crew that has lost a flight and found another goes back if the winner is dropped, but only if it
   legally can.
+- A leg that was saved as past, and loses its nearest flight, follows a free one even if the trip
+  then breaks a limit and is dropped. It doesn't follow one that a nearer leg of its kept trip works.
 - A ride follows its nearest flight, whoever works it.
-- A dropped trip holds no flight against another. If several trips each lose a flight to another of
-  them, and only one can be kept, it's the one with the lowest number. But if a flight's winner
-  can't get home without the loser's work, both are dropped.
+- A dropped trip holds no flight that's still to come. If several trips each lose a flight to
+  another of them, and only one can be kept, it's the one with the lowest number. But if a flight's
+  winner can't get home without the loser's work, both are dropped.
 - A kept crew never moves a layover or drops a ride in order to take over a new trip.
 - A saved file is refused if a trip's number, or one that a new trip needs, is 2^63 or more.

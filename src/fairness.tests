@@ -8,6 +8,7 @@ import ./planner { make_plan }
 import ./rivals
 import ./rules { Rules }
 import ./samples { at, moved, usual_rules }
+import ./saved as saved_file
 import ./schedule { Airport, Flight }
 import ./trips { Leg, Trip }
 
@@ -82,17 +83,33 @@ fn Day.supposing(self, kept: [Int]) -> List<Trip> {
     (not wish.is_first, distance(wish.saved.flight, wish.flight), wish.saved.flight.departs)
   })
 
-  var trips = @saved, placed = Set<(Int, Int)>(), held = Set<Flight>()
+  @grant(wishes, kept)
+}
+
+fn Day.grant(self, wishes: [Wish], kept: [Int]) -> List<Trip> {
+  var trips = @saved
+  var placed = Set<(Int, Int)>()
+  var held = Set<Flight>()
   for wish in wishes {
     is_work = wish.saved.role == :work
     if placed.has((wish.crew, wish.leg)) or (is_work and held.has(wish.flight)) { continue }
+
     placed.add((wish.crew, wish.leg))
     trips[wish.crew].duties[0].legs[wish.leg].flight = wish.flight
     holds = kept.has(trips[wish.crew].number) or @period.is_past(wish.flight)
     if is_work and holds { held.add(wish.flight) }
   }
 
-  trips
+  // A leg that was still to come takes no second choice in the past that its crew couldn't fly.
+  misfit = wishes.first_where(wish => {
+    not wish.is_first
+      and not @period.is_past(wish.saved.flight)
+      and @period.is_past(wish.flight)
+      and trips[wish.crew].has(wish.flight, :work)
+      and not legality.is_legal(trips[wish.crew], @rules)
+  }) else return trips
+
+  @grant(wishes.filter(wish => wish.saved != misfit.saved), kept)
 }
 
 // An outcome is fair if the trips that were supposed to be kept are just those that can then fly.
@@ -179,8 +196,8 @@ test "wherever the period starts, kept crews are on the schedule's flights, and 
 
   left_out = retimed.filter(before => not plan.trips.any(trip => trip.number == before.number))
   flown = left_out.flat_map(trip => trip.flights(:work)).filter(leg => day.period.is_past(leg))
-  worked = (plan.trips.flat_map(trip => trip.flights(:work)) + flown).map(leg => leg.identity())
-  expect Set.of(worked).size == worked.size
+  worked = plan.trips.flat_map(trip => trip.flights(:work)) + flown
+  expect Set.of(worked.map(flight => (flight.identity(), flight.to))).size == worked.size
 
   var may_change = false
   for trip in plan.trips {
@@ -188,13 +205,14 @@ test "wherever the period starts, kept crews are on the schedule's flights, and 
     for leg in trip.legs().filter(leg => not day.flights.has(leg.flight)) {
       expect day.period.is_past(leg.flight)
       for lost in day.choices(leg.flight) {
-        expect leg.role == :work and worked.has(lost.identity())
-        if flown.any(flight => flight.identity() == lost.identity()) { may_change = true }
+        expect leg.role == :work and worked.has(lost)
+        if flown.has(lost) { may_change = true }
       }
     }
   }
 
-  again = make_plan(day.flights, day.rules, day.period, plan.trips).0.trips
+  reread = saved_file.parse(saved_file.write(plan.trips, day.rules))
+  again = make_plan(day.flights, day.rules, day.period, reread).0.trips
   expect may_change
     or again == plan.trips.map(trip => Trip { ..trip, status: :kept, is_retimed: false })
 }

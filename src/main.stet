@@ -84,12 +84,12 @@ fn run(options: Options) -> Output {
   airline = read_rules(options.rules)
   published = read_published(options.keep)
 
-  unfinished = published.filter(trip => not period.has_passed(trip))
-  warn(flights + unfinished.flat_map(trip => period.past_flights(trip)), airline)
-
   (plan, obstacles, retimed) = planner.make_plan(flights, airline, period, published) catch e {
     fail BadInput { message: "trip {e.highest} leaves too few numbers for the new trips" }
   }
+
+  unfinished = retimed.filter(trip => not period.has_passed(trip))
+  warn(flights + unfinished.flat_map(trip => period.past_flights(trip)), airline)
 
   dropped = drops.explain(retimed, plan) catch flaw { panic("a published trip was lost: {flaw}") }
   printed = report.write(plan, obstacles, if options.keep is none { none } else { dropped })

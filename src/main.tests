@@ -964,15 +964,18 @@ test "a crew whose flight is canceled doesn't follow one that a kept crew works"
 }
 
 // B1 was saved as leaving at 11:30.
-test "no leg follows a flight across the start of the period" with scenarios {
+test "a leg follows its flight across the start of the period, by up to two hours" with scenarios {
   (departs, from, heading, tally) = each(
+    ("11:25", "11:30", "Trip 1 (retimed)", "1 kept, 0 dropped, 0 new"),
+    ("11:35", "11:35", "Trip 1 (retimed)", "1 kept, 0 dropped, 0 new"),
+    ("09:30", "11:35", "Trip 1 (retimed)", "1 kept, 0 dropped, 0 new"),
+    ("09:29", "11:35", "Trip 1 (kept)", "1 kept, 0 dropped, 0 new"),
     (
-      "11:25",
+      "09:29",
       "11:30",
       "Dropped trips\n  Trip 1: B1 isn't scheduled as saved\n",
       "0 kept, 1 dropped, 0 new",
     ),
-    ("11:35", "11:35", "Trip 1 (kept)", "1 kept, 0 dropped, 1 new"),
   )
 
   rows = march_row("B1").replace("11:30", departs) + march_row("B2")

@@ -30,7 +30,7 @@ pub fn make_plan(
     identical(result.0.rules, rules) and result.0.period == period
   }
 
-  claim if succeeds { are_retimings(result.2, saved, period) }
+  claim if succeeds { are_retimings(result.2, saved) }
   claim if saved.is_empty() { succeeds }
 
   flights = scheduled.filter(flight => not period.is_past(flight))
@@ -41,7 +41,7 @@ pub fn make_plan(
     if finding is :blocked(_) { stranded.push(flights[i]) }
   }
 
-  Settled { published, kept } = rivals.settle(saved, flights, stranded, rules, period)
+  Settled { published, kept } = rivals.settle(saved, scheduled, stranded, rules, period)
   kept_work = Set.of(kept.flat_map(trip => trip.flights(:work)))
   var crewed = List<Int>(), reserves = List<Route>(), obstacles = Map<Flight, Obstacle>()
   for i, finding in findings {

@@ -1,26 +1,25 @@
 // Finds the flights that a saved trip's legs follow in today's schedule.
-import ./period { Period }
 import ./schedule { Flight }
 import ./trips { Duty, Leg, Trip }
 
 const max_shift_minutes = 120
 
 // The schedule's flights, by their number and airports.
-pub type Timetable { services: Map<(Text, Text, Text), List<Flight>>, pub readonly period: Period }
+pub type Timetable { services: Map<(Text, Text, Text), List<Flight>> }
   claim every key, flights in @services {
     every flight in flights { service(flight) == key }
   }
 
-pub fn Timetable.new(flights: [Flight], period: Period) -> Timetable {
-  Timetable { services: flights.group_by(flight => service(flight)), period }
+pub fn Timetable.new(flights: [Flight]) -> Timetable {
+  Timetable { services: flights.group_by(flight => service(flight)) }
 }
 
 fn service(flight: Flight) -> (Text, Text, Text) { (flight.number, flight.from, flight.to) }
 
-// The trip at today's times, and in the schedule's offsets. A leg stays as it was saved if it's
-// past, or has no flight to follow. Work only moves from a saved flight to one that it `may_have`.
+// The trip at today's times, and in the schedule's offsets. A leg stays as it was saved if it has
+// no flight to follow. Work only moves from a saved flight to one that it `may_have`.
 pub fn Timetable.retime(self, saved: Trip, may_have: fn(Flight, Flight) -> Bool) -> Trip {
-  claim is_retiming(result, saved, @period)
+  claim is_retiming(result, saved)
 
   duties = saved.duties.map(duty => Duty {
     legs: duty.legs.map(leg => Leg { ..leg, flight: @follow(leg, may_have) else leg.flight }),
@@ -30,7 +29,7 @@ pub fn Timetable.retime(self, saved: Trip, may_have: fn(Flight, Flight) -> Bool)
 }
 
 fn Timetable.follow(self, leg: Leg, may_have: fn(Flight, Flight) -> Bool) -> Flight? {
-  claim if result is some(flight) { may_follow(leg.flight, flight, @period) }
+  claim if result is some(flight) { may_follow(leg.flight, flight) }
 
   saved = leg.flight
   choices = @near(saved).filter(flight => {
@@ -40,15 +39,12 @@ fn Timetable.follow(self, leg: Leg, may_have: fn(Flight, Flight) -> Bool) -> Fli
   choices.min_by(flight => (shift(saved, flight), flight.departs))
 }
 
-// The flights that could be a saved one, retimed. The past doesn't change, so neither may be in it.
+// The flights that could be a saved one, retimed.
 pub fn Timetable.near(self, saved: Flight) -> List<Flight> {
-  claim every flight in result { may_follow(saved, flight, @period) }
+  claim every flight in result { may_follow(saved, flight) }
 
-  if @period.is_past(saved) { return [] }
   flights = @services.get(service(saved)) else return []
-  flights.filter(
-    flight => shift(saved, flight) <= max_shift_minutes and not @period.is_past(flight)
-  )
+  flights.filter(flight => shift(saved, flight) <= max_shift_minutes)
 }
 
 // How many minutes a departure has moved, either way.
@@ -70,11 +66,11 @@ fn has_new_times(duties: [Duty], saved: [Duty]) -> Bool {
 
 // What follows says what retiming may change, and when it has to be marked.
 
-pub spec fn is_retiming(trip: Trip, saved: Trip, period: Period) -> Bool {
+pub spec fn is_retiming(trip: Trip, saved: Trip) -> Bool {
   trip.number == saved.number
     and trip.base == saved.base
     and trip.duties.size == saved.duties.size
-    and (every i, duty in trip.duties { follows_duty(duty, saved.duties[i], period) })
+    and (every i, duty in trip.duties { follows_duty(duty, saved.duties[i]) })
     and trip.is_retimed == any i, duty in trip.duties {
       any j, leg in duty.legs {
         was = saved.duties[i].legs[j].flight
@@ -83,22 +79,20 @@ pub spec fn is_retiming(trip: Trip, saved: Trip, period: Period) -> Bool {
     }
 }
 
-spec fn follows_duty(duty: Duty, saved: Duty, period: Period) -> Bool {
+spec fn follows_duty(duty: Duty, saved: Duty) -> Bool {
   duty.legs.size == saved.legs.size and every i, leg in duty.legs {
     was = saved.legs[i]
-    leg.role == was.role
-      and (leg.flight == was.flight or may_follow(was.flight, leg.flight, period))
+    leg.role == was.role and (leg.flight == was.flight or may_follow(was.flight, leg.flight))
   }
 }
 
-spec fn may_follow(saved: Flight, flight: Flight, period: Period) -> Bool {
+spec fn may_follow(saved: Flight, flight: Flight) -> Bool {
   flight.number == saved.number
     and flight.from == saved.from
     and flight.to == saved.to
     and -120 <= flight.departs - saved.departs <= 120
-    and if period.start is some(start) { saved.departs >= start and flight.departs >= start }
 }
 
-pub spec fn are_retimings(trips: [Trip], saved: [Trip], period: Period) -> Bool {
-  trips.size == saved.size and every i, trip in trips { is_retiming(trip, saved[i], period) }
+pub spec fn are_retimings(trips: [Trip], saved: [Trip]) -> Bool {
+  trips.size == saved.size and every i, trip in trips { is_retiming(trip, saved[i]) }
 }

@@ -9,9 +9,8 @@ fn home_by(flight: Flight, role: Role, is_retimed: Bool = false) -> Trip {
   Trip { ..journey, number: 4, is_retimed }
 }
 
-fn retime_home(role: Role, flights: [Flight], taken: [Flight] = [], start: Int = 0) -> Trip {
-  Timetable(flights + [out], Period { start })
-    .retime(home_by(home, role), (_, flight) => not taken.has(flight))
+fn retime_home(role: Role, flights: [Flight], taken: [Flight] = []) -> Trip {
+  Timetable(flights + [out]).retime(home_by(home, role), (_, flight) => not taken.has(flight))
 }
 
 test "a leg follows a departure by up to two hours, and an arrival by any amount" {
@@ -53,16 +52,4 @@ test "a ride follows a flight that another crew has taken, and work doesn't" {
   (near, far) = (moved(home, 10), moved(home, 20))
   (role, followed) = each((Role.ride, near), (Role.work, far))
   expect retime_home(role, [near, far], taken: [near]) == home_by(followed, role, is_retimed: true)
-}
-
-test "a past leg stays as saved, and no leg follows a flight into the past" {
-  (early, late) = (moved(home, -5), moved(home, 10))
-  local = Flight { ..home, from_offset: 60, to_offset: 120 }
-  expect retime_home(:work, [each(early, local, late)], start: home.departs + 1)
-    == home_by(home, :work)
-  expect retime_home(:work, [early], start: home.departs) == home_by(home, :work)
-  for (start, followed) in [(early.departs, early), (early.departs + 1, late)] {
-    expect retime_home(:work, [early, late], [], start)
-      == home_by(followed, :work, is_retimed: true)
-  }
 }

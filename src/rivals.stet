@@ -10,6 +10,7 @@ import ./trips { Trip }
 // `published` has every saved trip at today's times, and `kept` has those that can still be flown.
 pub data Settled { published: List<Trip>, kept: List<Trip> }
 
+// `flights` is the whole schedule, past or not.
 pub fn settle(
   saved: [Trip],
   flights: [Flight],
@@ -17,15 +18,15 @@ pub fn settle(
   rules: Rules,
   period: Period,
 ) -> Settled {
-  claim are_retimings(result.published, saved, period)
+  claim are_retimings(result.published, saved)
 
-  timetable = Timetable(flights, period)
+  timetable = Timetable(flights)
   nearest = saved.map(trip => timetable.retime(trip, (_, _) => true))
   first_choices = Map.of(work_of(nearest, saved), work => (work.saved, work.flight))
   contest = Contest { saved, flights, stranded, rules, period, timetable, first_choices }
 
   // Handing out flights ends any deadlock. Crews that it had shut out then get to bid again.
-  var settled = contest.keep(nearest)
+  var settled = contest.keep(contest.opening(nearest))
   for _ in 0..2 {
     contest.run_rounds(edit settled)
     contest.hand_out_free_flights(edit settled, nearest)
@@ -66,11 +67,13 @@ fn work_of(trips: [Trip], saved: [Trip]) -> List<Work> {
   all
 }
 
-// A crew that can't be kept holds no flight against another. More work is left out too, since a
-// rider gives that up to a crew that was published to work it.
+// A crew that isn't kept only holds its past flights against others. More work is left out, since
+// a rider gives that up to a crew that was published to work it.
 fn Contest.held_work(self, settled: Settled) -> List<Work> {
   kept = settled.kept_numbers()
-  work_of(settled.published, @saved).filter(work => kept.has(@saved[work.crew].number))
+  work_of(settled.published, @saved).filter(work => {
+    kept.has(@saved[work.crew].number) or @period.is_past(work.flight)
+  })
 }
 
 // The lowest bid for a flight wins. No two legs were saved as working one departure, so there are
@@ -87,14 +90,14 @@ fn Contest.bid(self, saved: Flight, flight: Flight) -> Bid {
   }
 }
 
-// The winning bid for each flight that's held, by the flight's identity.
-type Winners = Map<(Text, Text, Int), Bid>
+// The winning bid for each flight that's held.
+type Winners = Map<Flight, Bid>
 
 fn Contest.winners(self, held: [Work], take earlier: Winners = Map()) -> Winners {
   var winners = earlier
   for work in held {
     if @can_win(work.saved, work.flight, winners) {
-      winners[work.flight.identity()] = @bid(work.saved, work.flight)
+      winners[work.flight] = @bid(work.saved, work.flight)
     }
   }
 
@@ -102,7 +105,19 @@ fn Contest.winners(self, held: [Work], take earlier: Winners = Map()) -> Winners
 }
 
 fn Contest.can_win(self, saved: Flight, flight: Flight, winners: Winners) -> Bool {
-  winners.get(flight.identity()) is not some(best) or @bid(saved, flight) <= best
+  winners.get(flight) is not some(best) or @bid(saved, flight) <= best
+}
+
+// A schedule may omit the past, so a past leg starts out as flown if a nearer leg wants its flight.
+// Otherwise two crews could be dropped just for following each other's later flights.
+fn Contest.opening(self, nearest: [Trip]) -> List<Trip> {
+  claim are_retimings(result, @saved)
+
+  wanted = work_of(nearest, @saved)
+  winners = @winners(wanted)
+  beaten = wanted.filter(work => not @can_win(work.saved, work.flight, winners))
+  flown = Set.of(beaten.map(work => work.saved).filter(saved => @period.is_past(saved)))
+  @saved.map(trip => @timetable.retime(trip, (saved, _) => not flown.has(saved)))
 }
 
 // Crews that stand in each other's way would win and lose their flights by turns, for ever. So
@@ -113,8 +128,8 @@ const open_rounds = 12
 // In each round, every crew follows the nearest flights that it can win. That changes which crews
 // are kept, and so which flights are held. It ends when nobody moves.
 fn Contest.run_rounds(self, edit settled: Settled) {
-  proved require are_retimings(settled.published, @saved, @timetable.period)
-  claim are_retimings(settled.published, @saved, @timetable.period)
+  proved require are_retimings(settled.published, @saved)
+  claim are_retimings(settled.published, @saved)
 
   var winners = Winners(), round = 0
   loop {
@@ -130,10 +145,11 @@ fn Contest.run_rounds(self, edit settled: Settled) {
 }
 
 // A crew's trip on the nearest flights that it may have. If it can't fly those, it stays on its
-// `present` ones if it may, and otherwise takes no second choice.
+// `present` ones if it may, and otherwise takes no second choice. But a leg that was saved as past
+// has to, since it would count as flown.
 fn Contest.follow(self, crew: Int, present: Trip, may_have: fn(Flight, Flight) -> Bool) -> Trip {
-  proved require 0 <= crew < @saved.size, is_retiming(present, @saved[crew], @timetable.period)
-  claim is_retiming(result, @saved[crew], @timetable.period)
+  proved require 0 <= crew < @saved.size, is_retiming(present, @saved[crew])
+  claim is_retiming(result, @saved[crew])
 
   trip = @timetable.retime(@saved[crew], may_have)
   if legality.is_legal(trip, @rules) { return trip }
@@ -145,15 +161,15 @@ fn Contest.follow(self, crew: Int, present: Trip, may_have: fn(Flight, Flight) -
 
   if may_stay and legality.is_legal(present, @rules) { return present }
   @timetable.retime(@saved[crew], (saved, flight) => {
-    may_have(saved, flight) and not @bid(saved, flight).is_second_choice
+    may_have(saved, flight) and (@period.is_past(saved) or not @bid(saved, flight).is_second_choice)
   })
 }
 
 // Each crew that has lost a flight follows the nearest that are free. Those that no other such crew
 // outbids go first. If none of them can, it's the first by number that isn't kept yet.
 fn Contest.hand_out_free_flights(self, edit settled: Settled, nearest: [Trip]) {
-  proved require are_retimings(settled.published, @saved, @timetable.period)
-  claim are_retimings(settled.published, @saved, @timetable.period)
+  proved require are_retimings(settled.published, @saved)
+  claim are_retimings(settled.published, @saved)
 
   var tried = List<List<Trip>>()
   loop {
@@ -178,15 +194,15 @@ fn Contest.hand_out_free_flights(self, edit settled: Settled, nearest: [Trip]) {
 }
 
 fn Contest.on_free_flights(self, settled: Settled, nearest: [Trip]) -> List<Trip> {
-  proved require are_retimings(settled.published, @saved, @timetable.period)
-  claim are_retimings(result, @saved, @timetable.period)
+  proved require are_retimings(settled.published, @saved)
+  claim are_retimings(result, @saved)
 
   winners = @winners(@held_work(settled))
   List.filled_by(@saved.size, crew => {
     present = settled.published[crew]
     if present == nearest[crew] { return present }
     @follow(crew, present, (saved, flight) => {
-      winners.get(flight.identity()) is not some(best) or best == @bid(saved, flight)
+      winners.get(flight) is not some(best) or best == @bid(saved, flight)
     })
   })
 }

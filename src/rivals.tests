@@ -17,10 +17,10 @@ fn crew(number: Int, flights: [Flight]) -> Trip {
 }
 
 // Each kept trip's number and work, as in "1: 8:00 12:00".
-fn outcome(saved: [Trip], flights: [Flight], stranded: [Flight] = []) -> List<Text> {
+fn outcome(saved: [Trip], flights: [Flight], stranded: [Flight] = [], from: Int = 0) -> List<Text> {
   var rules = usual_rules()
   rules.duty.max_flights = 2
-  settle(saved, flights, stranded, rules, Period {}).kept.map(trip => {
+  settle(saved, flights, stranded, rules, Period { start: at(0, from) }).kept.map(trip => {
     times = trip.flights(:work).map(flight => clock.length_text(flight.departs))
     "{trip.number}: {times.join(" ")}"
   })
@@ -112,6 +112,23 @@ test "a crew that's kept on its second choice doesn't take a flight that would k
 test "a trip is dropped if two of its own legs follow one flight" {
   twice = crew(1, [out(800), home(930), out(1100), home(1230)])
   expect outcome([twice], [out(930), home(1100)]).is_empty()
+}
+
+test "a dropped trip holds a past flight, and a past leg that loses it counts as flown" {
+  saved = [crew(1, [out(800), home(1200)]), crew(2, [out(900), home(1430)])]
+  expect outcome(saved, [out(840), home(1200)]) == ["1: 8:40 12:00"]
+  expect outcome(saved, [out(840), home(1200)], from: 845) == ["1: 8:00 12:00"]
+}
+
+test "a past leg that's left out of the schedule doesn't follow its own crew's next flight" {
+  var twice = crew(1, [out(800), home(900), out(1000), home(1100)])
+  for i in 0..4 {
+    twice.duties[0].legs[i].flight.arrives -= 30
+    twice.duties[0].legs[i].role = if i % 2 == 0 { :work } else { :ride }
+  }
+
+  flights = twice.legs()[1..].map(leg => leg.flight)
+  expect outcome([twice], flights, from: 830) == ["1: 8:00 10:00"]
 }
 
 // Eight crews fly out and back, at times so close that they often follow the same flights.

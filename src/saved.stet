@@ -40,11 +40,12 @@ data SavedLeg { line: Int, trip: Int, duty: Int, leg: Leg }
 
 // Returns the trips by number, whatever the order of the rows.
 pub fn parse(text: Str) -> List<Trip> {
-  var legs = List<SavedLeg>(), worked_on = Map<(Text, Text, Int), Int>()
+  var legs = List<SavedLeg>(), worked_on = Map<((Text, Text, Int), Text), Int>()
   schedule.each_row(text, ["trip", "duty", "role"], row => {
     saved = read_leg(row)
     if saved.leg.role == :work {
-      first_line = worked_on.get_or_insert(row.flight.identity(), row.line)
+      // A leg that counts as flown may share its departure with a flight to somewhere else.
+      first_line = worked_on.get_or_insert((row.flight.identity(), row.flight.to), row.line)
       if first_line != row.line {
         fail bad_line(row.line, "this flight is already worked on line {first_line}")
       }

@@ -101,4 +101,7 @@ test "two rows can't work one flight, however they're written" {
   second = "2,1,work,A,AMS,AMS,2027-03-01T09:00+01:00,2027-03-01T10:00+01:00\n"
   expect problem(header + first + second) == "line 3: this flight is already worked on line 2"
   expect problem(header + first + second.replace("03-01", "03-02")) == "none"
+
+  back = "2,1,work,B,OSL,AMS,2027-03-01T10:00Z,2027-03-01T11:00Z\n"
+  expect problem(header + first + second.replace("AMS,AMS", "AMS,OSL") + back) == "none"
 }

@@ -22,7 +22,7 @@ pub data Flight {
 
 pub fn Flight.minutes(self) -> Int { @arrives - @departs }
 
-// Two rows are for one flight if they agree on this.
+// Two of a schedule's rows are for one flight if they agree on this.
 pub fn Flight.identity(self) -> (Text, Text, Int) { (@number, @from, @departs) }
 
 pub data BadSchedule { message: Text }
