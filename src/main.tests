@@ -1253,3 +1253,29 @@ test "a wholly past trip holds its flight against a crew under way" with scenari
 
   expect_day(rows, published, printed(plan), from: "09:35")
 }
+
+fn flown_warning(trip: Int, flight: Str) -> Text {
+  "crew-trips: warning: trip {trip} counts {flight} as flown, but it isn't scheduled as saved\n"
+}
+
+test "a crew whose flight out was canceled is kept, with a warning" with scenarios {
+  rows = """
+    Z1,AMS,MAD,07:00,08:00
+    A2,OSL,AMS,09:40,10:40
+    """
+
+  plan = """
+    Trip 1 (kept) from AMS: 1 duty, 3:55 away, cost 1,247.00
+      Duty 1: report 2027-03-01 07:00, release 2027-03-01 10:55, 3:55 on duty, 2:00 flying
+        work  A1  AMS 2027-03-01 08:00  OSL 2027-03-01 09:00  1:00
+        work  A2  OSL 2027-03-01 09:40  AMS 2027-03-01 10:40  1:00
+      Pay 1,200.00 for 4:00, allowance 47.00, hotels 0.00, rides 0.00
+
+    1 of 1 flight covered by 1 trip, with 0 hotel nights and 0 rides
+    Total cost 1,247.00: pay 1,200.00, allowance 47.00, hotels 0.00, rides 0.00
+    Trips: 1 kept, 0 dropped, 0 new
+    """
+
+  stderr = flown_warning(1, "A1 from AMS at 2027-03-01 08:00")
+  expect_day(rows, morning_trip, CommandResult { ..printed(plan), stderr }, from: "08:05")
+}
