@@ -1279,3 +1279,36 @@ test "a crew whose flight out was canceled is kept, with a warning" with scenari
   stderr = flown_warning(1, "A1 from AMS at 2027-03-01 08:00")
   expect_day(rows, morning_trip, CommandResult { ..printed(plan), stderr }, from: "08:05")
 }
+
+// One crew works four hops, and another rides the first three. Any of those may be missing.
+test "each kept trip's earliest missing leg is named, unless it's before the schedule begins"
+    with scenarios {
+  hops = ["F1,AMS,OSL,08:00,09:00", "F2,OSL,CPH,10:00,11:00", "F3,CPH,MAD,12:00,13:00"]
+  names = [
+    "F1 from AMS at 2027-03-01 08:00",
+    "F2 from OSL at 2027-03-01 10:00",
+    "F3 from CPH at 2027-03-01 12:00",
+  ]
+  homes = ["F4,MAD,AMS,14:00,15:00", "F5,MAD,AMS,14:30,15:30"]
+  published = hops.map(hop => "1,1,work,{hop}\n2,1,ride,{hop}")
+    + ["1,1,work,{homes[0]}", "2,1,work,{homes[1]}"]
+
+  is_listed = hops.map(_ => each(true, false))
+  (other, first_in_span) = each(("07:59", 0), ("08:00", 0), ("08:01", 1), ("12:01", 3))
+  (home_count, from, kept): (Int, Str, List<Int>) =
+    each((2, "13:00", [1, 2]), (1, "13:00", [1]), (2, "14:15", [2]))
+
+  var rows: List<Text> = ["Z,AMS,LIS,{other},20:00"]
+  var has_begun = false, missing = List<Str>()
+  for i, hop in hops {
+    has_begun = has_begun or is_listed[i] or i == first_in_span
+    if is_listed[i] { rows.push(hop) } else if has_begun { missing.push(names[i]) }
+  }
+
+  for home in homes[..home_count] { rows.push(home) }
+  expected = kept.flat_map(trip => missing.first_items(1).map(name => flown_warning(trip, name)))
+  with_published(dated(rows.join("\n")), plan_csv("") + dated(published.join("\n")), () => {
+    result = plan_with("--keep plan.csv --from {dated(from)}")
+    expect result.stdout.contains("Trips: {kept.size} kept") and result.stderr == expected.join("")
+  })
+}
