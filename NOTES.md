@@ -63,7 +63,8 @@ None.
 - A saved file's other columns are ignored, and aren't saved again. Its past trips have to be well
   formed too.
 - At an airport with no zone, a kept leg that's in the schedule goes by the schedule's offset.
-- The warnings look at the whole schedule, past or not, and at the past legs of trips under way.
+- The warnings about airports look at the whole schedule, past or not, and at the past legs of trips
+  under way.
 - If several kept crews could cover a flight that they ride, the work is shared out so that no trip
   is dropped that could be kept. Cost doesn't decide which crew gets it.
 - A leg doesn't pass over its nearest flight to meet a limit. The trip is dropped for that limit.

@@ -90,6 +90,9 @@ fn run(options: Options) -> Output {
 
   unfinished = retimed.filter(trip => not period.has_passed(trip))
   warn(flights + unfinished.flat_map(trip => period.past_flights(trip)), airline)
+  for warning in report.unconfirmed_legs(plan, flights) {
+    Log.line("crew-trips: warning: {system.unquoted_line(warning)}")
+  }
 
   dropped = drops.explain(retimed, plan) catch flaw { panic("a published trip was lost: {flaw}") }
   printed = report.write(plan, obstacles, if options.keep is none { none } else { dropped })

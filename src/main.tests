@@ -625,7 +625,9 @@ test "a trip under way is kept whole, and a past one is left out" with scenarios
 
   with_march("D2 A2 B1 B2 B4", plain_rules, () => {
     write_file("plan.csv", plan_csv(begun_trips))
-    expect plan_with("--keep plan.csv --from 2027-03-02T08:00+01:00") == printed(plan)
+    stderr = flown_warning(2, "A1 from AMS at 2027-03-01 11:00")
+    expect plan_with("--keep plan.csv --from 2027-03-02T08:00+01:00")
+      == CommandResult { ..printed(plan), stderr }
   })
 }
 

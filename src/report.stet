@@ -55,6 +55,20 @@ fn dropped_text(trip: Dropped) -> Text {
   "  Trip {trip.number}: {printf.replace_control_chars(reason)}{crew}\n"
 }
 
+// A crew whose past flight was canceled may not be where its trip says. A schedule may omit the
+// past, so this ignores legs that depart before its first flight.
+pub fn unconfirmed_legs(plan: Plan, scheduled: [Flight]) -> List<Text> {
+  known = Set.of(scheduled)
+  begins = scheduled.map(flight => flight.departs).min() else return []
+  plan.trips.filter_map(trip => {
+    past = plan.period.past_flights(trip)
+    flight = try past.first_where(flight => flight.departs >= begins and not known.has(flight))
+    departs = time_at(flight.from, flight.departs, flight.from_offset, plan.rules)
+    "trip {trip.number} counts {flight.number} from {flight.from} at {departs} as flown, "
+      + "but it isn't scheduled as saved"
+  })
+}
+
 fn tally(plan: Plan, dropped: Int) -> Text {
   added = plan.trips.count(trip => trip.status == :new)
   kept = plan.trips.size - added
