@@ -1,0 +1,52 @@
+#!/usr/bin/env python3
+"""Plans, keeps and audits weeks of short, frequent flights, which mustn't be slow to plan."""
+import itertools
+import json
+import resource
+
+from airline import schedule
+from audit import EXAMPLE_RULES, audit
+from replanning import run
+
+ISLANDS = ["AMS", "A", "B", "C"]
+HEADER = "flight,from,to,departs,arrives\n"
+
+
+def row(name, here, there, day, departs, minutes):
+    times = [f"2027-03-{day:02}T{t // 60:02}:{t % 60:02}+01:00" for t in (departs, departs + minutes)]
+    return ",".join([name, here, there, *times]) + "\n"
+
+
+def shuttles(days):
+    """Every airport has a flight to each other one, every 20 minutes."""
+    return HEADER + "".join(
+        row(f"{here}{there}{day}-{departs}", here, there, day, departs, 20)
+        for day in range(1, days + 1)
+        for here, there in itertools.permutations(ISLANDS, 2)
+        for departs in range(360, 1260, 20)
+    )
+
+
+def timed(*inputs):
+    """Also returns the processor's seconds, which other work on the machine changes little."""
+    before = resource.getrusage(resource.RUSAGE_CHILDREN).ru_utime
+    return *run(*inputs), resource.getrusage(resource.RUSAGE_CHILDREN).ru_utime - before
+
+
+def plan_and_keep(flights_csv, rules, most_seconds):
+    rules_json = json.dumps(rules)
+    output, saved, seconds = timed(flights_csv, rules_json)
+    assert seconds <= most_seconds, (seconds, most_seconds)
+    _, again, seconds = timed(flights_csv, rules_json, saved)
+    assert again == saved and seconds <= most_seconds, (seconds, most_seconds)
+    return audit(flights_csv, rules_json, output)
+
+
+if __name__ == "__main__":
+    # An ordinary week of about as many flights sets the pace, whatever the machine.
+    most_seconds = 2.5 * timed(schedule(120, days=7), EXAMPLE_RULES)[2]
+    rules = json.loads(EXAMPLE_RULES)
+    rules["connection"]["min_minutes"] = 10
+
+    uncovered, cents = plan_and_keep(shuttles(7), rules, most_seconds)
+    assert uncovered == 36 and cents <= 118_281_191 * 1.01, (uncovered, cents)
