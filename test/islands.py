@@ -2,6 +2,7 @@
 """Plans, keeps and audits weeks of short, frequent flights, which mustn't be slow to plan."""
 import itertools
 import json
+import random
 import resource
 
 from airline import schedule
@@ -27,6 +28,25 @@ def shuttles(days):
     )
 
 
+def hoppers(rng):
+    """Aircraft that hop at random among a few airports for a week, and rules to go with them."""
+    airports, rows = ["AMS", *"ABCDE"[: rng.randint(2, 5)]], []
+    for _ in range(rng.randint(14, 18)):
+        here = "AMS"
+        for day in range(1, 8):
+            now = 360 + rng.randrange(60)
+            while now < 1260:
+                there = rng.choice([airport for airport in airports if airport != here])
+                minutes = rng.randint(15, 30)
+                rows.append(row(f"H{len(rows)}", here, there, day, now, minutes))
+                here, now = there, now + minutes + rng.randint(10, 25)
+
+    rules = json.loads(EXAMPLE_RULES)
+    rules["connection"]["min_minutes"] = rng.randint(0, 15)
+    rules["duty"]["max_flights"] = rng.choice([5, 10, 100])
+    return HEADER + "".join(rows), rules
+
+
 def timed(*inputs):
     """Also returns the processor's seconds, which other work on the machine changes little."""
     before = resource.getrusage(resource.RUSAGE_CHILDREN).ru_utime
@@ -50,3 +70,7 @@ if __name__ == "__main__":
 
     uncovered, cents = plan_and_keep(shuttles(7), rules, most_seconds)
     assert uncovered == 36 and cents <= 118_281_191 * 1.01, (uncovered, cents)
+
+    for seed in range(3):
+        print("seed", seed, flush=True)
+        plan_and_keep(*hoppers(random.Random(seed)), most_seconds)
