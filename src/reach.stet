@@ -19,13 +19,17 @@ pub table Obstacle | explanation: Str {
 // For each flight, a legal route that works it and rides the other legs, or why there's none.
 pub type Finding = route(Route) | blocked(Obstacle)
 
-pub fn survey(network: Network) -> List<Finding> {
+// Tuned on test/islands.py. With fewer, ordinary schedules get other routes for no gain in speed.
+const usual_crowd = 32
+
+// A `crowd` of scouts on one flight is as many as go unthinned. That doesn't change what's covered.
+pub fn survey(network: Network, crowd: Int = usual_crowd) -> List<Finding> {
   var findings = network.flights.map(flight => {
     Finding.blocked(if can_be_worked(flight, network.rules) { :out_of_reach } else { :too_long })
   })
 
   for base in network.rules.bases {
-    while cover_more(network, base, edit findings) {}
+    while cover_more(network, base, crowd, edit findings) {}
   }
 
   findings
@@ -42,8 +46,8 @@ fn can_be_worked(flight: Flight, rules: Rules) -> Bool {
 data Scout { clocks: Clocks, needy: Int }
 
 // Finds routes for some more flights. It returns false only if this base can cover no more.
-fn cover_more(network: Network, base: Str, edit findings: [Finding]) -> Bool {
-  trail = explore(network, base, findings)
+fn cover_more(network: Network, base: Str, crowd: Int, edit findings: [Finding]) -> Bool {
+  trail = explore(network, base, crowd, findings)
   var has_found = false
   for at, partial in trail.partials {
     last = partial.step.flight
@@ -63,13 +67,14 @@ fn cover_more(network: Network, base: Str, edit findings: [Finding]) -> Bool {
   has_found
 }
 
-fn explore(network: Network, base: Str, findings: [Finding]) -> Trail<Scout> {
+fn explore(network: Network, base: Str, crowd: Int, findings: [Finding]) -> Trail<Scout> {
   var trail = Trail<Scout>.new(), front = List<Partial<Scout>>()
   for flight, finding in findings {
     front.clear()
     if finding is not :blocked(:too_long) {
       gather(network, base, trail, flight, edit front)
       for edit partial in front { partial.state.needy += Int(finding is :blocked(_)) }
+      if front.size > crowd { front = thinned(front) }
     }
 
     trail.add_flight(front)
@@ -103,13 +108,17 @@ fn gather(
     return offer(edit front, Partial { state, step: opening, parent: none })
   }
 
+  // Few of these outdo all the others, so it's quicker to compare them among themselves first.
+  var rested = List<Partial<Scout>>()
   for inbound in network.resting(flight) {
     for parent in trail.start(inbound)..trail.end(inbound) {
       before = trail.partials[parent].state
       clocks = network.lay_over(before.clocks, inbound, flight) else continue
-      offer(edit front, Partial { state: Scout { ..before, clocks }, step: opening, parent })
+      offer(edit rested, Partial { state: Scout { ..before, clocks }, step: opening, parent })
     }
   }
+
+  for partial in rested { offer(edit front, partial) }
 }
 
 fn offer(edit front: List<Partial<Scout>>, candidate: Partial<Scout>) {
@@ -120,4 +129,13 @@ fn offer(edit front: List<Partial<Scout>>, candidate: Partial<Scout>) {
 
 fn Scout.outdoes(self, other: Scout) -> Bool {
   @needy >= other.needy and @clocks.are_as_free_as(other.clocks)
+}
+
+// Where flights are short and frequent, there are hundreds of ways to trade time for one more needy
+// leg. Those only save passes, so a scout can go if a freer one has any needy leg at all.
+fn thinned(front: [Partial<Scout>]) -> List<Partial<Scout>> {
+  front.filter(partial => {
+    least = Scout { ..partial.state, needy: min(partial.state.needy, 1) }
+    not front.any(other => other.state != partial.state and other.state.outdoes(least))
+  })
 }

@@ -47,11 +47,23 @@ test "a flight gets a route just when some trip could work it" {
   coverable = model.flyable_trips(flights, rules).flat_map(trip => model.flights_of(trip, :work))
 
   network = Network(flights, rules)
-  for i, finding in survey(network) {
-    expect (finding is :route(_)) == coverable.has(flights[i])
-    :route(route) = finding else continue
-    expect legality.is_legal(network.trip(route), rules)
-    expect model.flights_of(network.trip(route), :work) == [flights[i]]
+  for crowd in [usual_crowd, 0] {
+    for i, finding in survey(network, crowd) {
+      expect (finding is :route(_)) == coverable.has(flights[i])
+      :route(route) = finding else continue
+      expect legality.is_legal(network.trip(route), rules)
+      expect model.flights_of(network.trip(route), :work) == [flights[i]]
+    }
+  }
+}
+
+test "thinning every crowd blocks the same flights as thinning none, for the same reasons" {
+  set_time_limit(120s)
+  (flights, rules) = model.airline(each(Draw.all), each(0..100), 60)
+  network = Network(flights, rules)
+  thorough = survey(network, crowd: Int.max_value())
+  for i, finding in survey(network, crowd: 0) {
+    expect finding == thorough[i] or (finding is :route(_) and thorough[i] is :route(_))
   }
 }
 
