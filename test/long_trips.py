@@ -43,3 +43,5 @@ def check(days, seed):
 if __name__ == "__main__":
     for days in [6, 7, 12]:
         check(days, seed=1)
+    for days in range(1, 15):
+        check(days, seed=100 + days)
