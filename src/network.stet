@@ -8,8 +8,8 @@ import ./trips { Duty, Leg, Role, Trip }
 pub type Network {
   pub readonly flights: List<Flight>,
   pub readonly rules: Rules,
-  pub surcharge: F64 = 0.0,  // The cents that the search adds to each night and ride.
-  duty_limits: List<Int>,
+  pub surcharge: F64 = 0.0,             // The cents that the search adds to each night and ride.
+  pub readonly duty_limits: List<Int>,  // The longest duty that may begin with each flight.
   feeders: List<Feeders>,
   by_arrival: List<Int>,  // Sorted by airport and time, so that each flight's feeders are a run.
 }

@@ -2,8 +2,9 @@
 // is worth, the search finds trips that are bargains at those worths, and the two take turns. Then
 // the surest trips are awarded a few at a time, with more turns in between to mend what's left.
 import parallel
+import ./chains
 import ./market { Market }
-import ./network { Network, Route }
+import ./network { Network, Route, worked }
 import ./pricing { Pricer }
 
 // These were tuned on schedules from test/airline.py. They count rounds and not seconds, so that
@@ -45,7 +46,9 @@ pub fn surcharges(network: Network, reserves: [Route]) -> List<F64> {
 pub fn select(network: Network, reserves: [Route], crewed: [Int]) -> List<Route> {
   pricers = network.rules.bases.map(base => Pricer(network, base))
   tries = search_tries(network.flights.size)
-  dive(network, pricers, Market(network, reserves, crewed), opening_rounds, tries)
+  var market = Market(network, reserves, crewed)
+  market.add(network, chains.draft(network, reserves.flat_map(route => worked(route))))
+  dive(network, pricers, market, opening_rounds, tries)
 }
 
 // Awards trips until no flight is open. An award is never taken back, so the first time that no
