@@ -1,7 +1,8 @@
 # Notes
 
 ## Open questions
-None.
+- Should a crew's second choice beat another's first, if its saved departure is nearer? For now it
+  doesn't, as before: a leg that loses its flight only follows one that's free.
 
 ## Rules that must always hold
 1. Every flight in the period has exactly one working crew or is listed as uncovered, and never both.
@@ -30,7 +31,8 @@ None.
 17. A kept trip is marked as retimed exactly when one of its departures or arrivals differs from the
     saved one.
 18. Of the kept crews that would work one flight, the nearest saved departure gets it, and the
-    earlier on a tie. That goes for second choices too, but they never beat a first choice.
+    earlier on a tie. That goes among second choices too. The one exception is below, where trips
+    each lose a flight to another.
 
 ## Other rules
 - The schedule doesn't repeat. Flights are dated and flown once, so one near either end of the

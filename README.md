@@ -25,7 +25,8 @@ It exits with 0 when it has printed a plan, even one with uncovered flights, wit
 and with 3 if the output couldn't be written. Without `--save`, a closed pipe ends it quietly with
 141, as it does other commands. The same input always gives the same plan. A week of 1,000 flights
 takes about 3 seconds, one of 4,000 about 15, and a month of 16,000 a minute or two. Busy hubs take
-longer: a week of 7,500 flights through three hubs takes about 50 seconds.
+longer: a week of 7,500 flights through three hubs takes about 50 seconds. So do short, frequent
+flights: a week of 3,780 among four islands takes 10 to 20 seconds, and a month up to 90.
 
 ## The flights
 A CSV file with these columns, in any order. Other columns are ignored.
@@ -117,15 +118,25 @@ positive, a trip's duties count from 1 in time order, and a role is `work` or `r
 refused if two rows work one flight, or if a trip works nothing, isn't an unbroken journey back to
 its start, or lays over there.
 
-With two flights canceled, a month of 16,000 is planned again in about a quarter of the time.
+With two flights canceled, a month of 16,000 is planned again in under a quarter of the time.
 One case can be far slower: many crews under way all ride many flights that only they could work,
 and can't quite work them all. Nine such crews on the same ten flights take over ten seconds.
 
 **`--from TIME`** begins the period, and whatever departs earlier is past. Past flights aren't
-planned, counted or listed. A saved trip that's wholly past is left out. One that's under way is
-checked, printed, costed and saved whole, with its past legs as they were saved, so give those their
-local offsets if their airports have no zones. If it's dropped, its reason says where its crew is,
-and you have to bring them home by hand.
+planned, counted or listed. Saved legs first follow their flights, as below, and the new times decide
+what's past. A trip that's wholly past is left out. One that's under way is checked, printed, costed
+and saved whole. If it's dropped, its reason says where its crew is, and you have to bring them home
+by hand.
+
+**A leg that was saved as past, and has no flight to follow, counts as flown as saved,** since a
+schedule may omit the past. Give such legs their local offsets if their airports have no zones. If
+the flight was really canceled, the crew isn't where the plan says. So each kept trip that counts on
+such a leg gets a warning on standard error, which names the earliest:
+
+    crew-trips: warning: trip 1 counts A1 from AMS at 2027-03-01 08:00 as flown, but it isn't scheduled as saved
+
+**Legs that depart before the schedule's first flight get no warning,** so a cancellation that early
+goes unnoticed.
 
 ### Retimed flights
 A saved leg that's no longer scheduled as saved, whether work or a ride, follows a flight with the
@@ -139,12 +150,17 @@ so the next run calls the trip kept. The same instant in another offset isn't a 
 
 **A flight never gets two working crews.** If two kept trips would work one, it goes to the one whose
 saved departure is nearest, and the earlier on a tie. The other leg follows the nearest flight that's
-free. If there's none, or its crew can't fly that one, it `isn't scheduled as saved`.
+free, and if two want that, the nearer gets it too. If there's none, or its crew can't fly that one,
+it `isn't scheduled as saved`.
 
-**No leg follows a flight across `--from`.** A flight that has moved into the past is as good as
-canceled. A past leg counts as flown as saved, so if its flight is delayed into the period, that
-flight gets a second crew or is listed as uncovered. To avoid both, choose a TIME at which neither
-the old departure nor the new one is past.
+**Legs follow their flights on either side of `--from`.** A past flight goes to the nearest saved
+departure even if that trip is dropped or wholly past. Such a trip isn't saved again, so a leg that
+lost to it, and counted as flown, may follow that flight in the next run. Otherwise, keeping a plan
+just saved changes nothing.
+
+**Where flight numbers repeat, keep recent past flights in the schedule,** back to at least two hours
+before TIME, and best to the start of every trip that's under way. If a past leg's own flight is left
+out, it may follow a later one with its number, and its trip is then retimed or dropped.
 
 ### Rolling from one month into the next
 **Let each month's schedule run on into the next by at least `trip.max_minutes`.** Otherwise a flight
@@ -174,6 +190,11 @@ flights it never tries a second choice of trip. For a large airline whose flight
 cheapest plan isn't known, and so neither is the gap. Nine fleets of 100 aircraft that meet at a hub
 were compared with the cheapest plans that keep each crew on one aircraft. Eight cost at most 1%
 more than that, and one cost 6.5% more.
+
+Long trips were measured on schedules made from 70 known trips of 1 to 14 days, with four flights a
+day and 30 seeds for each length. Plans cost 0.07% more than the known trips on average, and 1.5%
+more at worst. Tighter ones do worse: two schedules of 10-day trips, in which every duty needs all
+five of the flights that it may have, cost 11% and 16% more.
 
 Few nights and rides are an aim too, and not a promise. Of 3,000 schedules of 14 flights, at prices
 where many plans tie, all got the cheapest plan, and one had three more nights and rides than it
@@ -205,17 +226,13 @@ with those trips, and is proved to let it through only if:
 - every new trip has a higher number than any in the saved file
 
 **Neither check shows that every trip that could be flown is kept.** A leg may have been given the
-wrong flight to follow, or none. [REVIEWS.md](REVIEWS.md) has cases where that drops the wrong trip,
-all with a number that's used twice on one route within a few hours.
-
-**Both checks take past legs as they were saved.** If one ran late, its crew can miss a connection or
-break a limit with no warning, even if the schedule has the later time.
+wrong flight to follow, or none. Both take a past leg at the times that it was given, and don't look
+for it in the schedule.
 
 **Proved:**
 - Putting a saved trip at today's times keeps its number, duties and roles. If a leg moves, it's to a
-  flight with the same number and airports that departs within 120 minutes, and never into or out of
-  the past. The trip is marked `retimed` exactly when a departure or an arrival differs from the
-  saved one.
+  flight with the same number and airports that departs within 120 minutes. The trip is marked
+  `retimed` exactly when a departure or an arrival differs from the saved one.
 - In a trip that meets the limits, no two legs overlap, at least the minimum rest lies between legs
   of different duties, and there are at least as many hotel nights as layovers.
 - A trip's pay, allowance, hotels and fares follow the rules above to the cent, and its cost is
@@ -240,8 +257,12 @@ take a zone's offset from UTC as given, and don't rule out a crash.
 - That no trip is dropped for an uncovered ride if kept crews could share out the work to cover it.
   A model tries every way to on 1,000 small cases.
 - That a leg finds a retimed flight if there is one, and takes the nearest that's free. A model checks
-  1,000 days on which flights share their numbers, with no rides or past legs. Which of two retimed
-  crews gets a flight is only tested on a few examples.
+  1,000 days on which flights share their numbers. Another checks who gets a contested flight, on
+  8,000 days with rides and past legs. Crews that each lose a flight to another, where the trips'
+  numbers decide, are only tested on a few examples.
+- That a past leg follows its flight, so that a delay across TIME never doubles a crew, on 2,000 such
+  days, and which legs get a warning.
+- That short, frequent flights are planned about as fast as an ordinary week, on four airlines.
 - Which reason a drop is given, when a crew gets more work, and the saved file. test/replanning.py
   audits 400 disrupted plans, and rolls three airlines through three weeks without losing a flight.
 - That a save is all or nothing, under simulated crashes and failing disks.
@@ -254,10 +275,11 @@ take a zone's offset from UTC as given, and don't rule out a crash.
 ## How it works
 src/reach.stet finds which flights can be covered, with a fallback trip for each.
 src/selection.stet then looks for cheaper trips, as src/market.stet puts a worth on each flight and
-src/pricing.stet searches for trips that cost less than their flights are worth. To break ties,
-they may add a small surcharge to each night and ride, which is never printed. src/detours.stet
-takes needless rides out of the chosen trips, and src/takeovers.stet drops those that another crew
-can work. src/plans.stet and src/legality.stet check the result, and src/report.stet prints it.
+src/pricing.stet searches for trips that cost less than their flights are worth. Where trips are
+long, they start from a draft by src/chains.stet. To break ties, they may add a small surcharge to
+each night and ride, which is never printed. src/detours.stet takes needless rides out of the chosen
+trips, and src/takeovers.stet drops those that another crew can work. src/plans.stet and
+src/legality.stet check the result, and src/report.stet prints it.
 
 src/saved.stet reads and writes saved plans. src/retiming.stet puts the published trips at today's
 times, src/keeping.stet picks those that can still be flown, and src/rivals.stet decides between two

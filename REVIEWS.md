@@ -1,5 +1,8 @@
 # Reviews
 
+Bugs 1 to 4 and points 1, 2 and 9 below have since been fixed, and so have point 8's long trips. The
+owner has left points 3 to 7, 10 and 11 as they are.
+
 ## 2027-01-07, at 91677cb
 Tried:
 - 180,000 small replans in which flights share numbers, many with `--from`, against a separate model
