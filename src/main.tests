@@ -1,8 +1,82 @@
-// These tests run the real main on a simulated machine.
-import server/scenarios { CommandResult, read_file, run_command, write_file }
+// Sets up the tests in end_to_end/, which run the real main on a simulated machine.
+import json
+import server/scenarios { CommandResult, read_file, read_file_bytes, run_command, write_file }
+
+// What flights.csv, rules.json and plan.csv hold when a test begins.
+pub data Files { flights: Text, rules: Text = plain_rules, saved: Text? = none }
+
+pub fn with_files(given: Files, scene: fn()) {
+  var files: List<(Str, [u8])> = [
+    ("flights.csv", given.flights.bytes),
+    ("rules.json", given.rules.bytes),
+  ]
+  if given.saved is some(saved) { files.push(("plan.csv", saved.bytes)) }
+  scenarios.run(main, autostart: false, files: files, scene)
+}
+
+pub fn plan_with(options: Str) -> CommandResult { run_command("flights.csv rules.json {options}") }
+
+// Replaces one byte of a file, or with no new byte, cuts the file short there.
+pub fn damage(path: Str, position: u16, new_byte: u8?) {
+  var contents = read_file_bytes(path) else panic("only a file that's there can be damaged")
+  index = Int(position) % contents.size
+  if new_byte is some(byte) { contents[index] = byte } else { contents.truncate(index) }
+  write_file(path, contents)
+}
 
 const example_flights: Str = embed "../examples/flights.csv"
 const example_rules: Str = embed "../examples/rules.json"
+pub const example = Files { flights: example_flights, rules: example_rules }
+
+pub const plain_rules = `
+  {
+    "bases": ["AMS"],
+    "connection": {"min_minutes": 30, "max_minutes": 240},
+    "duty": {"report_minutes": 60, "release_minutes": 15, "max_minutes": 780},
+    "rest": {"min_minutes": 600},
+    "trip": {"max_minutes": 5760, "max_duties": 4},
+    "pay": {"per_hour": 300, "ride_percent": 50, "min_minutes_per_duty": 240},
+    "expenses": {"hotel_night": 450, "ride": 200}
+  }
+  `
+
+// Each change names a setting and gives its value in JSON, as in "rest.min_minutes: 720".
+pub fn with_settings(rules_json: Str, changes: [Str]) -> Text {
+  var settings = json.Tree.read_json(rules_json) else panic("the rules are JSON")
+  for change in changes {
+    (name, some(written)) = change.cut(':') else panic("a change has a name and a value")
+    value = json.Tree.read_json(written) else panic("a setting's value is JSON")
+    if not settings.put_at(name.split('.').list(), value) { panic("{name} isn't in a section") }
+  }
+
+  settings.json()
+}
+
+pub fn schedule_of(rows: [Str]) -> Text { csv_of("flight,from,to,departs,arrives", rows) }
+
+// A row's times may be short, as `in_full` reads them.
+fn csv_of(header: Str, rows: [Str]) -> Text {
+  lines = rows.map(row => row.split(',').map(cell => in_full(cell)).join(","))
+  "{header}\n{lines.map(line => "{line}\n").join("")}"
+}
+
+// A short time is in March 2027, at +01:00. 08:00 is on the 1st, and 02T08:00 on the 2nd.
+pub fn in_full(cell: Str) -> Text {
+  if not cell.has(':') { return cell }
+  match cell.size {
+    5 => "2027-03-01T{cell}+01:00"
+    8 => "2027-03-{cell}+01:00"
+    else => cell
+  }
+}
+
+pub fn printed(plan: Str) -> CommandResult { CommandResult { stdout: "{plan}\n" } }
+
+pub fn refused(message: Str) -> CommandResult {
+  CommandResult { exit_code: 2, stderr: "crew-trips: {message}\n" }
+}
+
+// The tests below have yet to move to end_to_end/.
 
 fn with_example(scene: fn()) {
   files = [("flights.csv", example_flights), ("rules.json", example_rules)]
@@ -10,75 +84,6 @@ fn with_example(scene: fn()) {
 }
 
 fn plan_example() -> CommandResult { run_command("flights.csv rules.json") }
-
-fn refused(message: Str) -> CommandResult {
-  CommandResult { exit_code: 2, stderr: "crew-trips: {message}\n" }
-}
-
-test "the example is planned" with scenarios {
-  with_example(() => {
-    result = plan_example()
-    expect result.exit_code == 0 and result.stderr == ""
-    expect result.stdout.ends_with(
-      "9 of 10 flights covered by 3 trips, with 1 hotel night and 1 ride\n"
-        + "Total cost 7,034.38: pay 5,825.00, allowance 559.38, hotels 450.00, rides 200.00\n"
-    )
-  })
-}
-
-test "the order of the rows doesn't change the plan" with scenarios {
-  with_example(() => {
-    before = plan_example()
-    lines = example_flights.lines()
-    write_file("flights.csv", "{lines[0]}\n{lines[1..].reversed().join("\n")}")
-    expect plan_example() == before
-  })
-}
-
-test "an empty schedule has an empty plan, and airports that aren't in it are pointed out"
-    with scenarios {
-  with_example(() => {
-    write_file("flights.csv", "flight,from,to,departs,arrives\n")
-    expect plan_example() == CommandResult {
-      stdout: "0 of 0 flights covered by 0 trips, with 0 hotel nights and 0 rides\n"
-        + "Total cost 0.00: pay 0.00, allowance 0.00, hotels 0.00, rides 0.00\n",
-      stderr: ["AMS", "CPH", "LHR", "LIS", "MAD", "OSL"]
-        .map(airport => {
-          "crew-trips: warning: the rules name {airport}, but no flight goes to or from it\n"
-        })
-        .join(""),
-    }
-  })
-}
-
-test "bad input is refused with its file and place" with scenarios {
-  with_example(() => {
-    expect run_command("none.csv rules.json") == refused("none.csv: no such file or folder")
-    expect run_command("flights.csv").exit_code == 2
-
-    write_file("rules.json", example_rules.replace("750", "-1"))
-    expect plan_example() == refused(`rules.json: "duty.max_minutes": must be 1 to 100000`)
-
-    write_file("flights.csv", example_flights.replace("07:20Z", "05:20Z"))
-    expect plan_example()
-      == refused("flights.csv: line 2: the flight has to arrive after it departs")
-  })
-}
-
-test "damaged input is planned or refused, and never crashes the program" (
-  damages_rules: Bool,
-  position: u16,
-  new_byte: u8?,
-) with scenarios {
-  var input = copy (if damages_rules { example_rules } else { example_flights }).bytes
-  index = Int(position) % input.size
-  if new_byte is some(byte) { input[index] = byte } else { input.truncate(index) }
-  with_example(() => {
-    write_file(if damages_rules { "rules.json" } else { "flights.csv" }, input)
-    result = plan_example()
-    expect result.exit_code == if result.stdout.is_empty() { 2 } else { 0 }
-  })
-}
 
 const night_rules = `
   {
@@ -123,8 +128,6 @@ test "an unknown zone is refused by its name" with scenarios {
     refused("rules.json: \"time_zones.*, line 2\": \"{name}\" isn't the IANA name of a time zone"),
   )
 }
-
-fn printed(plan: Str) -> CommandResult { CommandResult { stdout: "{plan}\n" } }
 
 test "a night limit holds for a schedule that's written in UTC" with scenarios {
   plan = """
@@ -284,70 +287,6 @@ test "the warning names each airport once, however many there are" with scenario
   })
 }
 
-fn salaried_rules() -> Text {
-  night_rules.replace(`"per_hour": 300`, `"per_hour": 0`).replace(`"ride": 200`, `"ride": 0`)
-}
-
-test "an out-and-back gets one crew, though two would cost no more" with scenarios {
-  rows = """
-    E1,ORD,MSP,2027-03-01T08:00-06:00,2027-03-01T09:30-06:00
-    E2,MSP,ORD,2027-03-01T10:30-06:00,2027-03-01T12:00-06:00
-    """
-
-  plan = """
-    Trip 1 from ORD: 1 duty, 5:15 away, cost 0.00
-      Duty 1: report 2027-03-01 07:00, release 2027-03-01 12:15, 5:15 on duty, 3:00 flying
-        work  E1  ORD 2027-03-01 08:00  MSP 2027-03-01 09:30  1:30
-        work  E2  MSP 2027-03-01 10:30  ORD 2027-03-01 12:00  1:30
-      Pay 0.00 for 3:00, allowance 0.00, hotels 0.00, rides 0.00
-
-    2 of 2 flights covered by 1 trip, with 0 hotel nights and 0 rides
-    Total cost 0.00: pay 0.00, allowance 0.00, hotels 0.00, rides 0.00
-    """
-
-  expect_result(rows, salaried_rules(), printed(plan))
-}
-
-test "crews sleep at home, though rooms are free" with scenarios {
-  rows = """
-    G1,ORD,MSP,2027-03-01T08:00-06:00,2027-03-01T09:30-06:00
-    G2,MSP,ORD,2027-03-01T10:30-06:00,2027-03-01T12:00-06:00
-    G3,ORD,MSP,2027-03-02T08:00-06:00,2027-03-02T09:30-06:00
-    G4,MSP,ORD,2027-03-02T10:30-06:00,2027-03-02T12:00-06:00
-    """
-
-  plan = """
-    Trip 1 from ORD: 1 duty, 5:15 away, cost 0.00
-      Duty 1: report 2027-03-01 07:00, release 2027-03-01 12:15, 5:15 on duty, 3:00 flying
-        work  G1  ORD 2027-03-01 08:00  MSP 2027-03-01 09:30  1:30
-        work  G2  MSP 2027-03-01 10:30  ORD 2027-03-01 12:00  1:30
-      Pay 0.00 for 3:00, allowance 0.00, hotels 0.00, rides 0.00
-
-    Trip 2 from ORD: 1 duty, 5:15 away, cost 0.00
-      Duty 1: report 2027-03-02 07:00, release 2027-03-02 12:15, 5:15 on duty, 3:00 flying
-        work  G3  ORD 2027-03-02 08:00  MSP 2027-03-02 09:30  1:30
-        work  G4  MSP 2027-03-02 10:30  ORD 2027-03-02 12:00  1:30
-      Pay 0.00 for 3:00, allowance 0.00, hotels 0.00, rides 0.00
-
-    4 of 4 flights covered by 2 trips, with 0 hotel nights and 0 rides
-    Total cost 0.00: pay 0.00, allowance 0.00, hotels 0.00, rides 0.00
-    """
-
-  expect_result(rows, salaried_rules().replace("450", "0"), printed(plan))
-}
-
-const plain_rules = `
-  {
-    "bases": ["AMS"],
-    "connection": {"min_minutes": 30, "max_minutes": 240},
-    "duty": {"report_minutes": 60, "release_minutes": 15, "max_minutes": 780},
-    "rest": {"min_minutes": 600},
-    "trip": {"max_minutes": 5760, "max_duties": 4},
-    "pay": {"per_hour": 300, "ride_percent": 50, "min_minutes_per_duty": 240},
-    "expenses": {"hotel_night": 450, "ride": 200}
-  }
-  `
-
 const march_flights = """
   D1,AMS,CPH,2027-03-01T07:00+01:00,2027-03-01T08:20+01:00
   D2,CPH,AMS,2027-03-01T09:00+01:00,2027-03-01T10:20+01:00
@@ -386,8 +325,6 @@ fn plan_csv(legs: Str) -> Text {
   rows = legs.words().map(leg => "{leg[..leg.size - 2]}{march_row(leg[leg.size - 2..])}").join("")
   "trip,duty,role,flight,from,to,departs,arrives\n{rows}"
 }
-
-fn plan_with(options: Str) -> CommandResult { run_command("flights.csv rules.json {options}") }
 
 const madrid_trip = "1,1,work,A1 1,2,work,A2 1,2,work,B1 1,2,work,B2"
 
