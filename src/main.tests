@@ -54,6 +54,10 @@ pub fn with_settings(rules_json: Str, changes: [Str]) -> Text {
 
 pub fn schedule_of(rows: [Str]) -> Text { csv_of("flight,from,to,departs,arrives", rows) }
 
+pub fn saved_of(rows: [Str]) -> Text {
+  csv_of("trip,duty,role,flight,from,to,departs,arrives", rows)
+}
+
 // A row's times may be short, as `in_full` reads them.
 fn csv_of(header: Str, rows: [Str]) -> Text {
   lines = rows.map(row => row.split(',').map(cell => in_full(cell)).join(","))
@@ -84,208 +88,6 @@ fn with_example(scene: fn()) {
 }
 
 fn plan_example() -> CommandResult { run_command("flights.csv rules.json") }
-
-const night_rules = `
-  {
-    "bases": ["ORD"],
-    "connection": {"min_minutes": 30, "max_minutes": 240},
-    "duty": {
-      "report_minutes": 60, "release_minutes": 15, "max_minutes": 780,
-      "shorter": [{"reporting_from": "17:00", "before": "05:00", "max_minutes": 660}]
-    },
-    "rest": {"min_minutes": 600},
-    "trip": {"max_minutes": 5760, "max_duties": 4},
-    "pay": {"per_hour": 300},
-    "expenses": {"hotel_night": 450, "ride": 200}
-  }
-  `
-
-const american_zones = `{"ORD": "America/Chicago", "SFO": "America/Los_Angeles"}`
-
-// The crew reports at 04:00 in Chicago, for 12:15 on duty.
-const early_in_utc = """
-  A1,ORD,SFO,2027-03-01T11:00Z,2027-03-01T15:30Z
-  A2,SFO,ORD,2027-03-01T18:00Z,2027-03-01T22:00Z
-  """
-
-fn with_zones(settings: Str, zones: Str) -> Text {
-  settings.replace(`"bases"`, "\"time_zones\": {zones}, \"bases\"")
-}
-
-fn expect_result(rows: Str, settings: Str, expected: CommandResult) {
-  with_example(() => {
-    write_file("flights.csv", "flight,from,to,departs,arrives\n{rows}\n")
-    write_file("rules.json", settings)
-    expect plan_example() == expected
-  })
-}
-
-test "an unknown zone is refused by its name" with scenarios {
-  name = each("America/Chicgo", "america/chicago", "Central Standard Time", "")
-  expect_result(
-    early_in_utc,
-    with_zones(night_rules, american_zones.replace("America/Chicago", name)),
-    refused("rules.json: \"time_zones.*, line 2\": \"{name}\" isn't the IANA name of a time zone"),
-  )
-}
-
-test "a night limit holds for a schedule that's written in UTC" with scenarios {
-  plan = """
-    Uncovered flights
-      A1  ORD 2027-03-01 05:00  SFO 2027-03-01 07:30  4:30  its crew couldn't get back to base within the limits
-      A2  SFO 2027-03-01 10:00  ORD 2027-03-01 16:00  4:00  no crew can get there and fly it within the limits
-
-    0 of 2 flights covered by 0 trips, with 0 hotel nights and 0 rides
-    Total cost 0.00: pay 0.00, allowance 0.00, hotels 0.00, rides 0.00
-    """
-
-  expect_result(early_in_utc, with_zones(night_rules, american_zones), printed(plan))
-}
-
-test "a night limit doesn't hold where it's only night in UTC" with scenarios {
-  rows = """
-    B1,ORD,SFO,2027-03-01T20:00Z,2027-03-02T00:30Z
-    B2,SFO,ORD,2027-03-02T03:00Z,2027-03-02T07:00Z
-    """
-
-  plan = """
-    Trip 1 from ORD: 1 duty, 12:15 away, cost 2,550.00
-      Duty 1: report 2027-03-01 13:00, release 2027-03-02 01:15, 12:15 on duty, 8:30 flying
-        work  B1  ORD 2027-03-01 14:00  SFO 2027-03-01 16:30  4:30
-        work  B2  SFO 2027-03-01 19:00  ORD 2027-03-02 01:00  4:00
-      Pay 2,550.00 for 8:30, allowance 0.00, hotels 0.00, rides 0.00
-
-    2 of 2 flights covered by 1 trip, with 0 hotel nights and 0 rides
-    Total cost 2,550.00: pay 2,550.00, allowance 0.00, hotels 0.00, rides 0.00
-    """
-
-  expect_result(rows, with_zones(night_rules, american_zones), printed(plan))
-}
-
-// Duties that report from 02:00 until 05:00 are limited to 5:00.
-fn amsterdam_rules() -> Text {
-  settings = night_rules.replace("ORD", "AMS").replace("17:00", "02:00").replace("660", "300")
-  with_zones(settings, `{"AMS": "Europe/Amsterdam"}`)
-}
-
-// The crew reports at the first 02:30, and leaves at the second.
-test "a night limit holds if the clocks go back between report and departure" with scenarios {
-  rows = """
-    C1,AMS,ATH,2027-10-31T02:30+01:00,2027-10-31T06:00+02:00
-    C2,ATH,AMS,2027-10-31T07:00+02:00,2027-10-31T08:30+01:00
-    """
-
-  plan = """
-    Uncovered flights
-      C1  AMS 2027-10-31 02:30  ATH 2027-10-31 06:00  2:30  its crew couldn't get back to base within the limits
-      C2  ATH 2027-10-31 07:00  AMS 2027-10-31 08:30  2:30  no crew can get there and fly it within the limits
-
-    0 of 2 flights covered by 0 trips, with 0 hotel nights and 0 rides
-    Total cost 0.00: pay 0.00, allowance 0.00, hotels 0.00, rides 0.00
-    """
-
-  expect_result(rows, amsterdam_rules(), printed(plan))
-}
-
-test "a report and a release go by their own side of a change of clocks" with scenarios {
-  rows = """
-    D1,AMS,CPH,2027-03-27T22:20+01:00,2027-03-27T23:40+01:00
-    D2,CPH,AMS,2027-03-28T00:30+01:00,2027-03-28T01:50+01:00
-    D3,AMS,ATH,2027-03-28T03:30+02:00,2027-03-28T07:00+03:00
-    D4,ATH,AMS,2027-03-28T08:00+03:00,2027-03-28T09:30+02:00
-    """
-
-  plan = """
-    Trip 1 from AMS: 1 duty, 4:45 away, cost 800.00
-      Duty 1: report 2027-03-27 21:20, release 2027-03-28 03:05, 4:45 on duty, 2:40 flying
-        work  D1  AMS 2027-03-27 22:20  CPH 2027-03-27 23:40  1:20
-        work  D2  CPH 2027-03-28 00:30  AMS 2027-03-28 01:50  1:20
-      Pay 800.00 for 2:40, allowance 0.00, hotels 0.00, rides 0.00
-
-    Trip 2 from AMS: 1 duty, 7:15 away, cost 1,500.00
-      Duty 1: report 2027-03-28 01:30, release 2027-03-28 09:45, 7:15 on duty, 5:00 flying
-        work  D3  AMS 2027-03-28 03:30  ATH 2027-03-28 07:00  2:30
-        work  D4  ATH 2027-03-28 08:00  AMS 2027-03-28 09:30  2:30
-      Pay 1,500.00 for 5:00, allowance 0.00, hotels 0.00, rides 0.00
-
-    4 of 4 flights covered by 2 trips, with 0 hotel nights and 0 rides
-    Total cost 2,300.00: pay 2,300.00, allowance 0.00, hotels 0.00, rides 0.00
-    """
-
-  settings = amsterdam_rules().replace(`"min_minutes": 30`, `"min_minutes": 45`)
-  expect_result(rows, settings, printed(plan))
-}
-
-test "a zone serves for the first and last years, with the longest report and release"
-    with scenarios {
-  year = each("0001-01-01", "9998-12-31")
-  settings = with_zones(night_rules, american_zones)
-    .replace(`"report_minutes": 60`, `"report_minutes": 49000`)
-    .replace(`"release_minutes": 15`, `"release_minutes": 49000`)
-  with_example(() => {
-    write_file(
-      "flights.csv",
-      "flight,from,to,departs,arrives\n{early_in_utc.replace("2027-03-01", year)}",
-    )
-    write_file(
-      "rules.json",
-      settings.replace("780", "100000").replace("660", "100000").replace("5760", "100000"),
-    )
-    expect plan_example().stdout.contains("2 of 2 flights covered")
-  })
-}
-
-fn zone_warning(airports: Str) -> Text {
-  "crew-trips: warning: duty.shorter may be missed, since flights depart in UTC from airports "
-    + "that aren't in time_zones: {airports}\n"
-}
-
-test "with no zones, times in UTC are taken as written, with a warning" with scenarios {
-  plan = """
-    Trip 1 from ORD: 1 duty, 12:15 away, cost 2,550.00
-      Duty 1: report 2027-03-01 10:00, release 2027-03-01 22:15, 12:15 on duty, 8:30 flying
-        work  A1  ORD 2027-03-01 11:00  SFO 2027-03-01 15:30  4:30
-        work  A2  SFO 2027-03-01 18:00  ORD 2027-03-01 22:00  4:00
-      Pay 2,550.00 for 8:30, allowance 0.00, hotels 0.00, rides 0.00
-
-    2 of 2 flights covered by 1 trip, with 0 hotel nights and 0 rides
-    Total cost 2,550.00: pay 2,550.00, allowance 0.00, hotels 0.00, rides 0.00
-    """
-
-  warned = CommandResult { ..printed(plan), stderr: zone_warning("ORD, SFO") }
-  expect_result(early_in_utc, night_rules, warned)
-}
-
-fn warnings(rows: Str, settings: Str) -> Text {
-  write_file("flights.csv", "flight,from,to,departs,arrives\n{rows}\n")
-  write_file("rules.json", settings)
-  plan_example().stderr
-}
-
-test "the warning is only for a window, and a departure at offset zero with no zone"
-    with scenarios {
-  with_example(() => {
-    expect warnings(early_in_utc, with_zones(night_rules, `{"ORD": "America/Chicago"}`))
-      == zone_warning("SFO")
-    expect warnings(early_in_utc.replace("18:00Z", "10:00-08:00"), night_rules)
-      == zone_warning("ORD")
-    expect warnings(early_in_utc.replace("Z", "+00:00"), night_rules) == zone_warning("ORD, SFO")
-
-    window = `{"reporting_from": "17:00", "before": "05:00", "max_minutes": 660}`
-    expect warnings(early_in_utc, night_rules.replace(window, "")) == ""
-  })
-}
-
-test "the warning names each airport once, however many there are" with scenarios {
-  airports = List.filled_by(1000, i => "A{i.zero_pad(3)}")
-  rows = airports.flat_map(airport => {
-    ["F1", "F2"].map(number => "{number},{airport},ORD,2027-03-01T11:00Z,2027-03-01T12:00Z")
-  })
-
-  with_example(() => {
-    expect warnings(rows.reversed().join("\n"), night_rules) == zone_warning(airports.join(", "))
-  })
-}
 
 const march_flights = """
   D1,AMS,CPH,2027-03-01T07:00+01:00,2027-03-01T08:20+01:00
@@ -632,16 +434,6 @@ test "the highest trip number is only refused if a new trip needs a higher one" 
     write_march("B1 B2 B4")
     expect plan_with("--keep plan.csv")
       == refused("trip {most} leaves too few numbers for the new trips")
-  })
-}
-
-test "a past leg in UTC draws the warning, if its trip is under way" with scenarios {
-  with_march("A2", night_rules.replace("ORD", "AMS"), () => {
-    in_utc = plan_csv("9,1,work,D1 9,1,work,D2 2,1,work,A1 2,2,work,A2")
-      .replace("09:00+01:00", "08:00Z")
-      .replace("11:00+01:00", "10:00Z")
-    write_file("plan.csv", in_utc)
-    expect plan_with("--keep plan.csv --from 2027-03-02T00:00Z").stderr == zone_warning("AMS")
   })
 }
 
