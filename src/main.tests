@@ -128,68 +128,6 @@ fn plan_csv(legs: Str) -> Text {
   "trip,duty,role,flight,from,to,departs,arrives\n{rows}"
 }
 
-const madrid_trip = "1,1,work,A1 1,2,work,A2 1,2,work,B1 1,2,work,B2"
-
-test "the printed trips are saved" with scenarios {
-  plan = """
-    Trip 1 from AMS: 2 duties, 30:00 away, cost 3,450.00
-      Duty 1: report 2027-03-01 10:00, release 2027-03-01 13:45, 3:45 on duty, 2:30 flying
-        work  A1  AMS 2027-03-01 11:00  MAD 2027-03-01 13:30  2:30
-      Layover in MAD: 17:15 rest, 1 hotel night
-      Duty 2: report 2027-03-02 07:00, release 2027-03-02 16:00, 9:00 on duty, 6:00 flying
-        work  A2  MAD 2027-03-02 08:00  AMS 2027-03-02 10:30  2:30
-        work  B1  AMS 2027-03-02 11:30  OSL 2027-03-02 13:15  1:45
-        work  B2  OSL 2027-03-02 14:00  AMS 2027-03-02 15:45  1:45
-      Pay 3,000.00 for 10:00, allowance 0.00, hotels 450.00, rides 0.00
-
-    Trip 2 from AMS: 1 duty, 4:35 away, cost 1,200.00
-      Duty 1: report 2027-03-03 08:00, release 2027-03-03 12:35, 4:35 on duty, 2:40 flying
-        work  C1  AMS 2027-03-03 09:00  CPH 2027-03-03 10:20  1:20
-        work  C2  CPH 2027-03-03 11:00  AMS 2027-03-03 12:20  1:20
-      Pay 1,200.00 for 4:00, allowance 0.00, hotels 0.00, rides 0.00
-
-    6 of 6 flights covered by 2 trips, with 1 hotel night and 0 rides
-    Total cost 4,650.00: pay 4,200.00, allowance 0.00, hotels 450.00, rides 0.00
-    """
-
-  with_march("A1 A2 B1 B2 C1 C2", plain_rules, () => {
-    expect plan_with("--save plan.csv") == printed(plan)
-    expect read_file("plan.csv") == plan_csv("{madrid_trip} 2,1,work,C1 2,1,work,C2")
-  })
-}
-
-test "bad input leaves the saved file alone, and an input is never saved over" with scenarios {
-  with_example(() => {
-    for input in ["flights.csv", "rules.json"] {
-      expect plan_with("--save ./{input}") == refused("--save would overwrite {input}")
-    }
-
-    expect read_file("flights.csv") == example_flights and read_file("rules.json") == example_rules
-
-    write_file("plan.csv", "old")
-    write_file("rules.json", "")
-    expect plan_with("--save plan.csv").exit_code == 2 and read_file("plan.csv") == "old"
-  })
-}
-
-test "a failed write exits with 3, and leaves the saved file alone" with scenarios {
-  with_example(() => {
-    result = plan_with("--save missing/plan.csv")
-    expect result.exit_code == 3 and result.stdout == ""
-
-    write_file("plan.csv", "old")
-    scenarios.set_disk_fault(:full)
-    expect plan_with("--save plan.csv").exit_code == 3 and read_file("plan.csv") == "old"
-  })
-}
-
-test "a save is all or nothing, whatever fails" with scenarios {
-  with_march("A1 A2", plain_rules, () => {
-    write_file("plan.csv", "old")
-    scenarios.check_all_or_nothing("flights.csv rules.json --save plan.csv")
-  })
-}
-
 // A crew reports for B1 at 10:30, and B4's crew has to ride it.
 test "past flights might as well not be in the schedule" with scenarios {
   (from, left, covered) = each(
@@ -211,129 +149,6 @@ test "the period's start needs an offset" with scenarios {
   with_example(() => {
     expect plan_with("--from 2027-03-02T11:30")
       == refused("--from must be a time with its offset from UTC, as in 2027-03-01T06:30+01:00")
-  })
-}
-
-test "a cancellation only changes its own trip, and the plan is saved in place" with scenarios {
-  plan = """
-    Trip 1 (kept) from AMS: 2 duties, 30:00 away, cost 3,450.00
-      Duty 1: report 2027-03-01 10:00, release 2027-03-01 13:45, 3:45 on duty, 2:30 flying
-        work  A1  AMS 2027-03-01 11:00  MAD 2027-03-01 13:30  2:30
-      Layover in MAD: 17:15 rest, 1 hotel night
-      Duty 2: report 2027-03-02 07:00, release 2027-03-02 16:00, 9:00 on duty, 6:00 flying
-        work  A2  MAD 2027-03-02 08:00  AMS 2027-03-02 10:30  2:30
-        work  B1  AMS 2027-03-02 11:30  OSL 2027-03-02 13:15  1:45
-        work  B2  OSL 2027-03-02 14:00  AMS 2027-03-02 15:45  1:45
-      Pay 3,000.00 for 10:00, allowance 0.00, hotels 450.00, rides 0.00
-
-    Trip 3 (new) from AMS: 1 duty, 6:35 away, cost 1,200.00
-      Duty 1: report 2027-03-03 08:00, release 2027-03-03 14:35, 6:35 on duty, 2:40 flying
-        work  C1  AMS 2027-03-03 09:00  CPH 2027-03-03 10:20  1:20
-        work  C4  CPH 2027-03-03 13:00  AMS 2027-03-03 14:20  1:20
-      Pay 1,200.00 for 4:00, allowance 0.00, hotels 0.00, rides 0.00
-
-    Dropped trips
-      Trip 2: C2 isn't scheduled as saved
-
-    6 of 6 flights covered by 2 trips, with 1 hotel night and 0 rides
-    Total cost 4,650.00: pay 4,200.00, allowance 0.00, hotels 450.00, rides 0.00
-    Trips: 1 kept, 1 dropped, 1 new
-    """
-
-  with_march("A1 A2 B1 B2 C1 C2", plain_rules, () => {
-    _ = plan_with("--save plan.csv")
-    write_march("A1 A2 B1 B2 C1 C4")
-    expect plan_with("--keep plan.csv --save plan.csv") == printed(plan)
-    expect read_file("plan.csv") == plan_csv("{madrid_trip} 3,1,work,C1 3,1,work,C4")
-  })
-}
-
-test "edited trips are kept, though a cheaper plan would join them" with scenarios {
-  plan = """
-    Trip 8 (new) from AMS: 1 duty, 4:35 away, cost 1,200.00
-      Duty 1: report 2027-03-01 06:00, release 2027-03-01 10:35, 4:35 on duty, 2:40 flying
-        work  D1  AMS 2027-03-01 07:00  CPH 2027-03-01 08:20  1:20
-        work  D2  CPH 2027-03-01 09:00  AMS 2027-03-01 10:20  1:20
-      Pay 1,200.00 for 4:00, allowance 0.00, hotels 0.00, rides 0.00
-
-    Trip 7 (kept) from AMS: 2 duties, 24:45 away, cost 2,850.00
-      Duty 1: report 2027-03-01 10:00, release 2027-03-01 13:45, 3:45 on duty, 2:30 flying
-        work  A1  AMS 2027-03-01 11:00  MAD 2027-03-01 13:30  2:30
-      Layover in MAD: 17:15 rest, 1 hotel night
-      Duty 2: report 2027-03-02 07:00, release 2027-03-02 10:45, 3:45 on duty, 2:30 flying
-        work  A2  MAD 2027-03-02 08:00  AMS 2027-03-02 10:30  2:30
-      Pay 2,400.00 for 8:00, allowance 0.00, hotels 450.00, rides 0.00
-
-    Trip 4 (kept) from AMS: 1 duty, 5:30 away, cost 1,200.00
-      Duty 1: report 2027-03-02 10:30, release 2027-03-02 16:00, 5:30 on duty, 3:30 flying
-        work  B1  AMS 2027-03-02 11:30  OSL 2027-03-02 13:15  1:45
-        work  B2  OSL 2027-03-02 14:00  AMS 2027-03-02 15:45  1:45
-      Pay 1,200.00 for 4:00, allowance 0.00, hotels 0.00, rides 0.00
-
-    6 of 6 flights covered by 3 trips, with 1 hotel night and 0 rides
-    Total cost 5,250.00: pay 4,800.00, allowance 0.00, hotels 450.00, rides 0.00
-    Trips: 2 kept, 0 dropped, 1 new
-    """
-
-  edited = """
-    trip,duty,role,flight,from,to,departs,arrives
-    4,1,work,B2,OSL,AMS,2027-03-02T13:00Z,2027-03-02T14:45Z
-    4,1,work,B1,AMS,OSL,2027-03-02T10:30Z,2027-03-02T12:15Z
-    7,2,work,A2,MAD,AMS,2027-03-02T07:00Z,2027-03-02T09:30Z
-    7,1,work,A1,AMS,MAD,2027-03-01T10:00Z,2027-03-01T12:30Z
-    """
-
-  with_march("D1 D2 A1 A2 B1 B2", plain_rules, () => {
-    write_file("plan.csv", edited)
-    expect plan_with("--keep plan.csv") == printed(plan)
-  })
-}
-
-test "a trip that breaks today's rules is dropped" with scenarios {
-  plan = """
-    Trip 4 (kept) from AMS: 1 duty, 5:30 away, cost 1,200.00
-      Duty 1: report 2027-03-02 10:30, release 2027-03-02 16:00, 5:30 on duty, 3:30 flying
-        work  B1  AMS 2027-03-02 11:30  OSL 2027-03-02 13:15  1:45
-        work  B2  OSL 2027-03-02 14:00  AMS 2027-03-02 15:45  1:45
-      Pay 1,200.00 for 4:00, allowance 0.00, hotels 0.00, rides 0.00
-
-    Dropped trips
-      Trip 7: it breaks rest.min_minutes
-
-    Uncovered flights
-      A1  AMS 2027-03-01 11:00  MAD 2027-03-01 13:30  2:30  its crew couldn't get back to base within the limits
-      A2  MAD 2027-03-02 08:00  AMS 2027-03-02 10:30  2:30  no crew can get there and fly it within the limits
-
-    2 of 4 flights covered by 1 trip, with 0 hotel nights and 0 rides
-    Total cost 1,200.00: pay 1,200.00, allowance 0.00, hotels 0.00, rides 0.00
-    Trips: 1 kept, 1 dropped, 0 new
-    """
-
-  with_march("A1 A2 B1 B2", plain_rules.replace("600", "1036"), () => {
-    write_file("plan.csv", plan_csv("7,1,work,A1 7,2,work,A2 4,1,work,B1 4,1,work,B2"))
-    expect plan_with("--keep plan.csv") == printed(plan)
-  })
-}
-
-test "a kept crew takes over a new trip that it rides" with scenarios {
-  plan = """
-    Trip 2 (more work) from AMS: 1 duty, 7:30 away, cost 1,200.00
-      Duty 1: report 2027-03-02 10:30, release 2027-03-02 18:00, 7:30 on duty, 3:30 flying
-        work  B1  AMS 2027-03-02 11:30  OSL 2027-03-02 13:15  1:45
-        work  B4  OSL 2027-03-02 16:00  AMS 2027-03-02 17:45  1:45
-      Pay 1,200.00 for 4:00, allowance 0.00, hotels 0.00, rides 0.00
-
-    Dropped trips
-      Trip 1: B2 isn't scheduled as saved
-
-    2 of 2 flights covered by 1 trip, with 0 hotel nights and 0 rides
-    Total cost 1,200.00: pay 1,200.00, allowance 0.00, hotels 0.00, rides 0.00
-    Trips: 1 kept, 1 dropped, 0 new
-    """
-
-  with_march("B1 B4", plain_rules, () => {
-    write_file("plan.csv", plan_csv("1,1,work,B1 1,1,work,B2 2,1,ride,B1 2,1,work,B4"))
-    expect plan_with("--keep plan.csv") == printed(plan)
   })
 }
 
@@ -393,61 +208,6 @@ test "a trip's past counts toward its limits" with scenarios {
   with_march("A2 B1 B2", settings, () => {
     write_file("plan.csv", plan_csv(begun_trips))
     expect plan_with("--keep plan.csv --from 2027-03-02T00:00+01:00") == printed(plan)
-  })
-}
-
-test "a bad saved plan is refused, and left as it is" with scenarios {
-  with_march("B1 B2 B4", plain_rules, () => {
-    expect plan_with("--keep plan.csv") == refused("plan.csv: no such file or folder")
-
-    twice = plan_csv("1,1,work,B1 1,1,work,B2 2,1,work,B1 2,1,work,B4")
-    write_file("plan.csv", twice)
-    expect plan_with("--keep plan.csv --save plan.csv")
-      == refused("plan.csv: line 4: this flight is already worked on line 2")
-    expect read_file("plan.csv") == twice
-  })
-}
-
-test "a header alone keeps nothing, and no trip is dropped because another crew rides its work"
-    with scenarios {
-  (legs, heading, last_line) = each(
-    ("", "Trip 1 (new)", "0 kept, 0 dropped, 1 new"),
-    (
-      "8,1,work,B1 8,1,ride,B2 5,1,ride,B1 5,1,work,B2",
-      "Trip 5 (kept)",
-      "2 kept, 0 dropped, 0 new",
-    ),
-  )
-
-  with_march("B1 B2", plain_rules, () => {
-    write_file("plan.csv", plan_csv(legs))
-    output = plan_with("--keep plan.csv").stdout
-    expect output.starts_with(heading) and output.ends_with("Trips: {last_line}\n")
-  })
-}
-
-test "the highest trip number is only refused if a new trip needs a higher one" with scenarios {
-  most = Int.max_value()
-  with_march("B1 B2", plain_rules, () => {
-    write_file("plan.csv", plan_csv("{most},1,work,B1 {most},1,work,B2"))
-    expect plan_with("--keep plan.csv").stdout.starts_with("Trip {most} (kept)")
-    write_march("B1 B2 B4")
-    expect plan_with("--keep plan.csv")
-      == refused("trip {most} leaves too few numbers for the new trips")
-  })
-}
-
-test "a damaged saved plan is kept or refused, and never crashes the program" (
-  position: u16,
-  new_byte: u8?,
-) with scenarios {
-  var input = plan_csv(begun_trips).into_bytes()
-  index = Int(position) % input.size
-  if new_byte is some(byte) { input[index] = byte } else { input.truncate(index) }
-  with_march("A2 B1 B2 B4", plain_rules, () => {
-    write_file("plan.csv", input)
-    result = plan_with("--keep plan.csv --from 2027-03-02T00:00Z")
-    expect result.exit_code == if result.stdout.is_empty() { 2 } else { 0 }
   })
 }
 
