@@ -1,7 +1,7 @@
 // Planning around saved trips with --keep, where no flight has moved.
 import server/scenarios { read_file, write_file }
 import ../main { Files, damage, plain_rules, plan_with, printed, refused, saved_of, schedule_of }
-import ../main { with_files, with_settings }
+import ../main { two_flight_rules, with_files, with_settings }
 import ./march { a1, a2, b1, b2, b4, c1, c2, c4, d1, d2 }
 import ./march { begun_trips, madrid_trip, oslo_rider, oslo_trip }
 
@@ -109,6 +109,28 @@ test "a trip that breaks today's rules is dropped" {
   })
 }
 
+test "a trip is dropped if it rides a flight that's too long for any crew" {
+  flights = schedule_of(["A1,AMS,OSL,08:00,09:00", "X,OSL,AMS,10:00,12:01"])
+  saved = saved_of(["1,1,work,A1,AMS,OSL,08:00,09:00", "1,1,ride,X,OSL,AMS,10:00,12:01"])
+  rules = with_settings(two_flight_rules, ["duty.max_flying_minutes: 120"])
+  plan = """
+    Dropped trips
+      Trip 1: it rides X, which is uncovered
+
+    Uncovered flights
+      A1  AMS 2027-03-01 08:00  OSL 2027-03-01 09:00  1:00  its crew couldn't get back to base within the limits
+      X   OSL 2027-03-01 10:00  AMS 2027-03-01 12:01  2:01  too long for one crew
+
+    0 of 2 flights covered by 0 trips, with 0 hotel nights and 0 rides
+    Total cost 0.00: pay 0.00, allowance 0.00, hotels 0.00, rides 0.00
+    Trips: 0 kept, 1 dropped, 0 new
+    """
+
+  with_files(Files { flights, rules, saved }, () => {
+    expect plan_with("--keep plan.csv") == printed(plan)
+  })
+}
+
 test "a kept crew takes over a new trip that it rides" {
   plan = """
     Trip 2 (more work) from AMS: 1 duty, 7:30 away, cost 1,200.00
@@ -155,6 +177,35 @@ test "the highest trip number is only refused if a new trip needs a higher one" 
     write_file("flights.csv", schedule_of([b1, b2, b4]))
     expect plan_with("--keep plan.csv")
       == refused("trip {most} leaves too few numbers for the new trips")
+  })
+}
+
+test "two saved rows may work one number, origin and departure if their destinations differ" {
+  flights = schedule_of(["A1,AMS,MAD,08:00,09:00", "B2,MAD,AMS,10:00,11:00"])
+  saved = saved_of([
+    "1,1,work,A1,AMS,OSL,08:00,09:00",
+    "1,1,work,A2,OSL,AMS,09:40,10:40",
+    "2,1,work,A1,AMS,MAD,08:00,09:00",
+    "2,1,work,B2,MAD,AMS,10:00,11:00",
+  ])
+
+  plan = """
+    Trip 2 (kept) from AMS: 1 duty, 4:15 away, cost 1,251.00
+      Duty 1: report 2027-03-01 07:00, release 2027-03-01 11:15, 4:15 on duty, 2:00 flying
+        work  A1  AMS 2027-03-01 08:00  MAD 2027-03-01 09:00  1:00
+        work  B2  MAD 2027-03-01 10:00  AMS 2027-03-01 11:00  1:00
+      Pay 1,200.00 for 4:00, allowance 51.00, hotels 0.00, rides 0.00
+
+    Dropped trips
+      Trip 1: A1 isn't scheduled as saved
+
+    2 of 2 flights covered by 1 trip, with 0 hotel nights and 0 rides
+    Total cost 1,251.00: pay 1,200.00, allowance 51.00, hotels 0.00, rides 0.00
+    Trips: 1 kept, 1 dropped, 0 new
+    """
+
+  with_files(Files { flights, rules: two_flight_rules, saved }, () => {
+    expect plan_with("--keep plan.csv") == printed(plan)
   })
 }
 

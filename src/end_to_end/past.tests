@@ -30,6 +30,31 @@ test "past flights might as well not be in the schedule" {
   })
 }
 
+test "a new trip may report before the period starts, and a layover of 24:01 is two nights" {
+  flights = schedule_of([
+    "Z1,AMS,MAD,07:59,08:59",
+    "A1,AMS,OSL,08:00,09:00",
+    "A2,OSL,AMS,02T10:16,02T11:16",
+  ])
+
+  plan = """
+    Trip 1 from AMS: 2 duties, 28:31 away, cost 3,642.20
+      Duty 1: report 2027-03-01 07:00, release 2027-03-01 09:15, 2:15 on duty, 1:00 flying
+        work  A1  AMS 2027-03-01 08:00  OSL 2027-03-01 09:00  1:00
+      Layover in OSL: 24:01 rest, 2 hotel nights
+      Duty 2: report 2027-03-02 09:16, release 2027-03-02 11:31, 2:15 on duty, 1:00 flying
+        work  A2  OSL 2027-03-02 10:16  AMS 2027-03-02 11:16  1:00
+      Pay 2,400.00 for 8:00, allowance 342.20, hotels 900.00, rides 0.00
+
+    2 of 2 flights covered by 1 trip, with 2 hotel nights and 0 rides
+    Total cost 3,642.20: pay 2,400.00, allowance 342.20, hotels 900.00, rides 0.00
+    """
+
+  with_files(Files { flights, rules: two_flight_rules }, () => {
+    expect plan_with("--from 2027-03-01T08:00+01:00") == printed(plan)
+  })
+}
+
 test "a trip under way is kept whole, and a past one is left out" {
   plan = """
     Trip 2 (kept) from AMS: 2 duties, 30:00 away, cost 3,450.00

@@ -34,9 +34,9 @@ test "the printed trips are saved" {
 }
 
 test "an input is never saved over" {
-  input = each("flights.csv", "rules.json")
+  (folder, input) = (each("", "./"), each("flights.csv", "rules.json"))
   with_files(example, () => {
-    expect plan_with("--save ./{input}") == refused("--save would overwrite {input}")
+    expect plan_with("--save {folder}{input}") == refused("--save would overwrite {input}")
     expect read_file("flights.csv") == example.flights and read_file("rules.json") == example.rules
   })
 }
