@@ -96,7 +96,7 @@ fn Search.offers(self, flight: Flight) -> List<Offer> {
     if trip.has(flight, :work) {
       offers.insert(0, Offer { crew, trip })
     } else {
-      busier = trip.working(flight)
+      busier = trip.taking_over([flight])
       if legality.is_legal(busier, @rules) { offers.push(Offer { crew, trip: busier }) }
     }
   }

@@ -59,15 +59,16 @@ spec fn is_backdated(trip: Trip, period: Period) -> Bool {
 
 // One crew rides all that a new trip works, and could work it within the limits for no more money.
 spec fn could_take_over(rider: Trip, trip: Trip, rules: Rules) -> Bool {
+  busier = rider.taking_over(trip.flights(:work))
   trip.status == :new
     and (every duty in trip.duties {
       every leg in duty.legs {
         if leg.role == :work { rider.has(leg.flight, :ride) }
       }
     })
-    and is_round_trip(rider.taking_over(trip), rules)
-    and meets_limits(rider.taking_over(trip), rules)
-    and pay.cost(rider.taking_over(trip), rules).total()
+    and is_round_trip(busier, rules)
+    and meets_limits(busier, rules)
+    and pay.cost(busier, rules).total()
       <= pay.cost(rider, rules).total() + pay.cost(trip, rules).total()
 }
 
@@ -141,7 +142,7 @@ pub fn can_take_over(rider: Trip, trip: Trip, rules: Rules) -> Bool {
   })
 
   if trip.status != :new or not rides_it_all { return false }
-  both = rider.taking_over(trip)
+  both = rider.taking_over(trip.flights(:work))
   legality.is_legal(both, rules)
     and pay.cost(both, rules).total()
       <= pay.cost(rider, rules).total() + pay.cost(trip, rules).total()

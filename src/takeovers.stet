@@ -53,7 +53,7 @@ pub fn by_kept_crews(kept: [Trip], added: [Trip], rules: Rules) -> List<Trip> {
     var needed = List<Trip>()
     for trip in left {
       if edit crews.first_where(crew => can_take_over(crew, trip, rules)) is some(rider) {
-        rider = Trip { ..rider.taking_over(trip), status: :more_work }
+        rider = rider.taking_over(trip.flights(:work))
       } else {
         needed.push(trip)
       }

@@ -51,6 +51,8 @@ pub fn Trip.leg_minutes(self, role: Role) -> Int { @duties.sum(duty => duty.leg_
 pub fn Trip.legs(self) -> List<Leg> { @duties.flat_map(duty => duty.legs) }
 
 pub fn Trip.flights(self, role: Role) -> List<Flight> {
+  claim every flight: Flight { result.has(flight) == @has(flight, role) }
+
   @legs().filter(leg => leg.role == role).map(leg => leg.flight)
 }
 
@@ -58,37 +60,25 @@ pub fn Trip.has(self, flight: Flight, role: Role) -> Bool {
   @duties.any(duty => duty.legs.any(leg => leg.role == role and leg.flight == flight))
 }
 
-// The same journey, in which this crew also works those of its legs that the other trip works.
-pub fn Trip.taking_over(self, other: Trip) -> Trip {
+// The same journey, in which this crew also works these flights that it was to ride. If the trip
+// was published, it's marked as having more work.
+pub fn Trip.taking_over(self, flights: [Flight]) -> Trip {
   claim result.base == @base and result.duties.size == @duties.size
   claim every i, duty in @duties {
     result.duties[i].legs.size == duty.legs.size and every j, leg in duty.legs {
       taken = result.duties[i].legs[j]
       taken.flight == leg.flight
-        and (taken.role == :work) == (leg.role == :work or other.has(leg.flight, :work))
+        and (taken.role == :work) == (leg.role == :work or flights.has(leg.flight))
     }
   }
 
   duties = @duties.map(duty => Duty {
-    legs: duty.legs.map(leg => if other.has(leg.flight, :work) {
+    legs: duty.legs.map(leg => if flights.has(leg.flight) {
       Leg { ..leg, role: :work }
     } else {
       leg
     }),
   })
 
-  Trip { ..self, duties }
-}
-
-// The same journey, in which a kept crew works a flight that it was to ride.
-pub fn Trip.working(self, flight: Flight) -> Trip {
-  duties = @duties.map(duty => Duty {
-    legs: duty.legs.map(leg => if leg.flight == flight {
-      Leg { flight, role: :work }
-    } else {
-      leg
-    }),
-  })
-
-  Trip { ..self, duties, status: :more_work }
+  Trip { ..self, duties, status: if @status == :new { :new } else { :more_work } }
 }
