@@ -9,33 +9,33 @@ import ./rivals
 import ./rules { Rules }
 import ./samples { at, moved, usual_rules }
 import ./saved as saved_file
-import ./schedule { Airport, Flight }
+import ./schedule { Airport, Departure, Flight }
 import ./trips { Leg, Trip }
 
 data Day { saved: List<Trip>, flights: List<Flight>, rules: Rules, period: Period }
 
 // Five crews fly to OSL and home, some by way of MAD. One that's on another's flight rides it.
 fn disrupted_day(edit rng: Rng) -> Day {
-  var saved = List<Trip>(), worked = Map<(Text, Text, Int), Flight>()
+  var saved = List<Trip>(), worked = Map<Departure, Flight>()
   for number in 1..=5 {
     var legs = List<Leg>(), from: Airport = "AMS", departs = at(0, 800) + 30 * rng.below(6)
     stops: List<Airport> = if rng.chance(0.5) { ["MAD", "OSL", "AMS"] } else { ["OSL", "AMS"] }
     for to in stops {
       name: Text = if rng.chance(0.3) { "A{number}" } else { "S" }
       flight = Flight { ..samples.flight(from, to, departs, 60), number: name }
-      legs.push(Leg { flight, role: if worked.has(flight.identity()) { :ride } else { :work } })
-      worked[flight.identity()] = flight
+      legs.push(Leg { flight, role: if worked.has(flight.departure()) { :ride } else { :work } })
+      worked[flight.departure()] = flight
       (from, departs) = (to, flight.arrives + 30 * rng.between(1, 4))
     }
 
     saved.push(Trip { ..samples.trip([legs]), number })
   }
 
-  var flights = Map<(Text, Text, Int), Flight>()
+  var flights = Map<Departure, Flight>()
   for _, flight in worked {
     for chance in [0.8, 0.15] {
       now = moved(flight, if rng.chance(0.5) { 10 * rng.between(-7, 7) } else { 0 })
-      if rng.chance(chance) { flights[now.identity()] = now }
+      if rng.chance(chance) { flights[now.departure()] = now }
     }
   }
 
@@ -197,7 +197,7 @@ test "wherever the period starts, kept crews are on the schedule's flights, and 
   left_out = retimed.filter(before => not plan.trips.any(trip => trip.number == before.number))
   flown = left_out.flat_map(trip => trip.flights(:work)).filter(leg => day.period.is_past(leg))
   worked = plan.trips.flat_map(trip => trip.flights(:work)) + flown
-  expect Set.of(worked.map(flight => (flight.identity(), flight.to))).size == worked.size
+  expect Set.of(worked.map(flight => flight.identity())).size == worked.size
 
   var may_change = false
   for trip in plan.trips {

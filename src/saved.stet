@@ -2,7 +2,7 @@
 import csv
 import ./clock { Offset }
 import ./rules { Rules }
-import ./schedule { Row, bad_line }
+import ./schedule { Identity, Row, bad_line }
 import ./trips { Duty, Leg, Role, Trip }
 
 pub fn write(trips: [Trip], rules: Rules) -> Text {
@@ -40,12 +40,11 @@ data SavedLeg { line: Int, trip: Int, duty: Int, leg: Leg }
 
 // Returns the trips by number, whatever the order of the rows.
 pub fn parse(text: Str) -> List<Trip> {
-  var legs = List<SavedLeg>(), worked_on = Map<((Text, Text, Int), Text), Int>()
+  var legs = List<SavedLeg>(), worked_on = Map<Identity, Int>()
   schedule.each_row(text, ["trip", "duty", "role"], row => {
     saved = read_leg(row)
     if saved.leg.role == :work {
-      // A leg that counts as flown may share its departure with a flight to somewhere else.
-      first_line = worked_on.get_or_insert((row.flight.identity(), row.flight.to), row.line)
+      first_line = worked_on.get_or_insert(row.flight.identity(), row.line)
       if first_line != row.line {
         fail bad_line(row.line, "this flight is already worked on line {first_line}")
       }
@@ -55,7 +54,7 @@ pub fn parse(text: Str) -> List<Trip> {
   })
 
   legs.sort_by(
-    saved => (saved.trip, saved.leg.flight.departs, saved.duty, saved.leg.flight.identity())
+    saved => (saved.trip, saved.leg.flight.departs, saved.duty, saved.leg.flight.departure())
   )
   legs.chunks_by(saved => saved.trip).map(own => join(own))
 }

@@ -22,8 +22,20 @@ pub data Flight {
 
 pub fn Flight.minutes(self) -> Int { @arrives - @departs }
 
-// Two of a schedule's rows are for one flight if they agree on this.
-pub fn Flight.identity(self) -> (Text, Text, Int) { (@number, @from, @departs) }
+// A schedule lists each departure once, and is kept in their order.
+pub data Departure { minute: Minute, number: Text, from: Airport }
+
+pub Departure is Ordered
+
+pub fn Flight.departure(self) -> Departure {
+  Departure { minute: @departs, number: @number, from: @from }
+}
+
+// Two saved legs are on one flight if they agree on this. The departure alone won't do, since a leg
+// that counts as flown may share it with a flight that now goes somewhere else.
+pub data Identity { departure: Departure, to: Airport }
+
+pub fn Flight.identity(self) -> Identity { Identity { departure: @departure(), to: @to } }
 
 pub data BadSchedule { message: Text }
 
@@ -32,9 +44,9 @@ data Columns { flight: Int, from: Int, to: Int, departs: Int, arrives: Int }
 
 // Returns the flights in order of departure, whatever the order of the rows.
 pub fn parse(text: Str) -> List<Flight> {
-  var flights = List<Flight>(), first_lines = Map<(Text, Text, Int), Int>()
+  var flights = List<Flight>(), first_lines = Map<Departure, Int>()
   each_row(text, [], row => {
-    first_line = first_lines.get_or_insert(row.flight.identity(), row.line)
+    first_line = first_lines.get_or_insert(row.flight.departure(), row.line)
     if first_line != row.line {
       fail bad_line(row.line, "this flight is already on line {first_line}")
     }
@@ -42,7 +54,7 @@ pub fn parse(text: Str) -> List<Flight> {
     flights.push(row.flight)
   })
 
-  flights.sort_by(flight => (flight.departs, flight.number[..], flight.from[..]))
+  flights.sort_by(flight => flight.departure())
   flights
 }
 

@@ -24,6 +24,19 @@ test "rows and columns may come in any order, among other columns" {
   expect flights.map(flight => "{flight.number} {flight.from}") == ["A1 AMS", "A2 LHR"]
 }
 
+test "flights are in order of departure, then of number, and then of origin" {
+  flights = parse("""
+    flight,from,to,departs,arrives
+    A,AMS,LHR,2027-03-01T08:01Z,2027-03-01T09:00Z
+    B,AMS,LHR,2027-03-01T08:00Z,2027-03-01T09:00Z
+    A,OSL,LHR,2027-03-01T08:00Z,2027-03-01T09:00Z
+    A,CPH,LHR,2027-03-01T08:00Z,2027-03-01T09:00Z
+    """)
+
+  expect flights.map(flight => "{flight.number} {flight.from}")
+    == ["A CPH", "A OSL", "B AMS", "A AMS"]
+}
+
 test "a spreadsheet's byte-order mark and line endings are allowed" {
   expect parse("\u{feff}{(header + good_row).replace("\n", "\r\n")}") == parse(header + good_row)
 }
@@ -37,6 +50,8 @@ test "a schedule may have no flights, but it needs its header" {
 test "a flight number may be used again, but not for the same departure" {
   expect parse(header + good_row + good_row.replace("03-01", "03-02")).size == 2
   expect refusal(header + good_row + good_row.replace("07:00+01:00", "06:00Z"))
+    == "line 3: this flight is already on line 2"
+  expect refusal(header + good_row + good_row.replace("LHR", "OSL"))
     == "line 3: this flight is already on line 2"
 }
 
