@@ -1,8 +1,9 @@
 // A plan's trips as CSV, with a row for each leg.
 import csv
 import ./clock { Offset }
+import ./flight_rows { Row, bad_line }
 import ./rules { Rules }
-import ./schedule { Identity, Row, bad_line }
+import ./schedule { Identity }
 import ./trips { Duty, Leg, Role, Trip }
 
 pub fn write(trips: [Trip], rules: Rules) -> Text {
@@ -41,7 +42,7 @@ data SavedLeg { line: Int, trip: Int, duty: Int, leg: Leg }
 // Returns the trips by number, whatever the order of the rows.
 pub fn parse(text: Str) -> List<Trip> {
   var legs = List<SavedLeg>(), worked_on = Map<Identity, Int>()
-  schedule.each_row(text, ["trip", "duty", "role"], row => {
+  flight_rows.each_row(text, ["trip", "duty", "role"], row => {
     saved = read_leg(row)
     if saved.leg.role == :work {
       first_line = worked_on.get_or_insert(row.flight.identity(), row.line)
