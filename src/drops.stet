@@ -1,5 +1,4 @@
 // Checks a plan against the published trips, and says why those that it lacks were dropped.
-// They have to be at today's times already.
 import ./legality { Setting, meets_limits }
 import ./period { Period }
 import ./plans { Plan }
@@ -13,10 +12,11 @@ pub data Dropped { number: Int, reason: Reason, crew_at: Airport? = none }
 
 pub type Flaw = past_trip | number_reused | trip_changed | dropped_for_nothing
 
-pub fn explain(published: [Trip], plan: Plan) -> List<Dropped> {
+// `retimed` has every published trip, at today's times.
+pub fn explain(retimed: [Trip], plan: Plan) -> List<Dropped> {
   // A published trip that can still be flown keeps its number, its journey and all its work.
   claim if succeeds {
-    every before in published {
+    every before in retimed {
       if is_unfinished(before, plan.period) and can_be_flown(before, plan) {
         any trip in plan.trips { keeps(trip, before, plan.period) }
       }
@@ -27,17 +27,17 @@ pub fn explain(published: [Trip], plan: Plan) -> List<Dropped> {
   claim if succeeds {
     every trip in plan.trips {
       if trip.status == :new {
-        every before in published { before.number < trip.number }
+        every before in retimed { before.number < trip.number }
       } else {
         is_unfinished(trip, plan.period)
-          and any before in published { keeps(trip, before, plan.period) }
+          and any before in retimed { keeps(trip, before, plan.period) }
       }
     }
   }
 
   // No trip vanishes without a word, unless it's wholly past.
   claim if succeeds {
-    every before in published {
+    every before in retimed {
       if is_unfinished(before, plan.period) {
         (any trip in plan.trips { keeps(trip, before, plan.period) })
           or any drop in result { drop.number == before.number }
@@ -48,14 +48,14 @@ pub fn explain(published: [Trip], plan: Plan) -> List<Dropped> {
   for trip in plan.trips {
     if plan.period.has_passed(trip) { fail Flaw.past_trip }
     if trip.status == :new {
-      if published.any(before => before.number >= trip.number) { fail Flaw.number_reused }
-    } else if not published.any(before => is_same_trip(trip, before, plan.period)) {
+      if retimed.any(before => before.number >= trip.number) { fail Flaw.number_reused }
+    } else if not retimed.any(before => is_same_trip(trip, before, plan.period)) {
       fail Flaw.trip_changed
     }
   }
 
   var dropped = List<Dropped>()
-  for before in published {
+  for before in retimed {
     if plan.period.has_passed(before) { continue }
     if plan.trips.any(trip => is_same_trip(trip, before, plan.period)) { continue }
     reason = first_reason(before, plan) else fail Flaw.dropped_for_nothing

@@ -12,8 +12,7 @@ fn kept(number: Int, legs: [Leg]) -> Trip { Trip { ..trip([legs]), number, statu
 fn riding(leg: Leg) -> Leg { Leg { ..leg, role: :ride } }
 
 fn replan(published: [Trip], scheduled: [Flight], rules: Rules, start: Int = 0) -> List<Dropped> {
-  (plan, _, retimed) = make_plan(scheduled, rules, Period { start }, published)
-  explain(retimed, plan)
+  make_plan(scheduled, rules, Period { start }, published).dropped
 }
 
 test "the first reason that applies is given, with the earliest flight" {

@@ -1,10 +1,9 @@
 // Checks who gets each flight against a slow model, on days when flights share their numbers.
 import random { Rng }
-import ./drops
 import ./keeping
 import ./legality
 import ./period { Period }
-import ./planner { make_plan }
+import ./planner { Outcome, make_plan }
 import ./rivals
 import ./rules { Rules }
 import ./samples { at, moved, usual_rules }
@@ -143,7 +142,7 @@ fn bit(number: Int) -> Int { 1 << (number - 1) }
 
 // A trip on the nearest flights that no other trip holds. A leg with none stays as saved.
 fn Day.on_free_flights(self, saved: Trip, settled: rivals.Settled) -> Trip {
-  held = settled.published.flat_map(other => {
+  held = settled.retimed.flat_map(other => {
     is_kept = settled.kept.any(trip => trip.number == other.number)
     other.flights(:work).filter(flight => {
       other.number != saved.number and (is_kept or @period.is_past(flight))
@@ -168,7 +167,7 @@ test "the fair outcome's trips are kept, and no trip is told that a flight is go
   settled = rivals.settle(day.saved, day.flights, stranded, day.rules, day.period)
   fair = day.fair_outcome(stranded) else return
 
-  for i, trip in settled.published {
+  for i, trip in settled.retimed {
     on_free = day.on_free_flights(day.saved[i], settled)
     if settled.kept.any(kept => kept.number == trip.number) and journey(trip) != journey(on_free) {
       // It has found another flight, and can't go back to the one that it lost.
@@ -191,8 +190,7 @@ test "wherever the period starts, kept crews are on the schedule's flights, and 
   set_time_limit(120s)
   var rng = random.new(each(0..2000))
   day = disrupted_day(edit rng)
-  (plan, _, retimed) = make_plan(day.flights, day.rules, day.period, day.saved)
-  _ = drops.explain(retimed, plan)
+  Outcome { plan, retimed, .. } = make_plan(day.flights, day.rules, day.period, day.saved)
 
   left_out = retimed.filter(before => not plan.trips.any(trip => trip.number == before.number))
   flown = left_out.flat_map(trip => trip.flights(:work)).filter(leg => day.period.is_past(leg))
@@ -212,7 +210,7 @@ test "wherever the period starts, kept crews are on the schedule's flights, and 
   }
 
   reread = saved_file.parse(saved_file.write(plan.trips, day.rules))
-  again = make_plan(day.flights, day.rules, day.period, reread).0.trips
+  again = make_plan(day.flights, day.rules, day.period, reread).plan.trips
   expect may_change
     or again == plan.trips.map(trip => Trip { ..trip, status: :kept, is_retimed: false })
 }

@@ -8,14 +8,14 @@ import ./trips { Trip }
 // Returns every published trip that can be kept. The `stranded` flights are those that no new trip
 // can cover, so a crew can only ride one if a kept crew works it, or takes it on as more work.
 pub fn keep(
-  published: [Trip],
+  retimed: [Trip],
   flights: [Flight],
   stranded: [Flight],
   rules: Rules,
   period: Period,
 ) -> List<Trip> {
   scheduled = Set.of(flights)
-  legal = published.filter(trip => {
+  legal = retimed.filter(trip => {
     not period.has_passed(trip)
       and trip.legs().all(leg => period.is_past(leg.flight) or scheduled.has(leg.flight))
       and legality.is_legal(trip, rules)

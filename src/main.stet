@@ -5,7 +5,6 @@ import cli
 import io
 import system
 import ./clock
-import ./drops
 import ./period { Period }
 import ./planner
 import ./report
@@ -47,7 +46,7 @@ fn read_rules(file: cli.File) -> Rules {
   rules.parse(text) catch e { fail BadInput { message: "{file.text()}: {e}" } }
 }
 
-fn read_published(keep: cli.File?) -> List<Trip> {
+fn read_saved(keep: cli.File?) -> List<Trip> {
   file = keep else return []
   text = read_text(file)
   saved.parse(text) catch e { fail BadInput { message: "{file.text()}: {e.message}" } }
@@ -82,21 +81,23 @@ fn run(options: Options) -> Output {
   period = read_period(options.from)
   flights = read_flights(options.flights)
   airline = read_rules(options.rules)
-  published = read_published(options.keep)
+  saved_trips = read_saved(options.keep)
 
-  (plan, obstacles, retimed) = planner.make_plan(flights, airline, period, published) catch e {
+  outcome = planner.make_plan(flights, airline, period, saved_trips) catch e {
     fail BadInput { message: "trip {e.highest} leaves too few numbers for the new trips" }
   }
 
-  unfinished = retimed.filter(trip => not period.has_passed(trip))
+  unfinished = outcome.retimed.filter(trip => not period.has_passed(trip))
   warn(flights + unfinished.flat_map(trip => period.past_flights(trip)), airline)
-  for warning in report.unconfirmed_legs(plan, flights) {
+  for warning in report.unconfirmed_legs(outcome.plan, flights) {
     Log.line("crew-trips: warning: {system.unquoted_line(warning)}")
   }
 
-  dropped = drops.explain(retimed, plan) catch flaw { panic("a published trip was lost: {flaw}") }
-  printed = report.write(plan, obstacles, if options.keep is none { none } else { dropped })
-  Output { printed, csv: saved.write(plan.trips, airline) }
+  dropped = options.keep.map(_ => outcome.dropped)
+  Output {
+    printed: report.write(outcome.plan, outcome.obstacles, dropped),
+    csv: saved.write(outcome.plan.trips, airline),
+  }
 }
 
 // The file is replaced last. Were it saved and the output then lost, running again with it would no

@@ -1,5 +1,6 @@
 // Turns a schedule into a checked plan.
 import ./detours
+import ./drops { Dropped }
 import ./network { Network, Route, score_trips }
 import ./period { Period }
 import ./plans { Plan }
@@ -14,23 +15,30 @@ import ./trips { Trip }
 
 pub data OutOfNumbers { highest: Int }
 
-// The flights have to be in order of departure. Also returns why each uncovered flight is
-// uncovered, and the saved trips at today's times.
+pub data Outcome {
+  plan: Plan,
+  obstacles: Map<Flight, Obstacle>,  // Why each uncovered flight is uncovered.
+  retimed: List<Trip>,               // Every saved trip at today's times, kept or not.
+  dropped: List<Dropped>,
+}
+
+// The flights have to be in order of departure. The plan has passed both checks: that of the rules,
+// in `Plan.of`, and that against the saved trips, in `drops.explain`.
 pub fn make_plan(
   scheduled: [Flight],
   rules: Rules,
   period: Period = Period {},
   saved: [Trip] = [],
-) -> (Plan, Map<Flight, Obstacle>, List<Trip>) {
+) -> Outcome {
   claim if succeeds {
-    result.0.flights == scheduled.filter(flight => not period.is_past(flight))
+    result.plan.flights == scheduled.filter(flight => not period.is_past(flight))
   }
 
   claim if succeeds {
-    identical(result.0.rules, rules) and result.0.period == period
+    identical(result.plan.rules, rules) and result.plan.period == period
   }
 
-  claim if succeeds { are_retimings(result.2, saved) }
+  claim if succeeds { are_retimings(result.retimed, saved) }
   claim if saved.is_empty() { succeeds }
 
   flights = scheduled.filter(flight => not period.is_past(flight))
@@ -41,7 +49,7 @@ pub fn make_plan(
     if finding is :blocked(_) { stranded.push(flights[i]) }
   }
 
-  Settled { published, kept } = rivals.settle(saved, scheduled, stranded, rules, period)
+  Settled { retimed, kept } = rivals.settle(saved, scheduled, stranded, rules, period)
   kept_work = Set.of(kept.flat_map(trip => trip.flights(:work)))
   var crewed = List<Int>(), reserves = List<Route>(), obstacles = Map<Flight, Obstacle>()
   for i, finding in findings {
@@ -59,7 +67,8 @@ pub fn make_plan(
   }
 
   if plan.uncovered != obstacles.keys() { panic("a flight that had a route was left uncovered") }
-  (plan, obstacles, published)
+  dropped = drops.explain(retimed, plan) catch flaw { panic("a published trip was lost: {flaw}") }
+  Outcome { plan, obstacles, retimed, dropped }
 }
 
 // Returns the kept trips, which work the `crewed` flights, and new ones for the reserves' flights.

@@ -1,5 +1,4 @@
 import random
-import ./drops
 import ./model { Draw }
 import ./pay
 import ./rules { Expenses, Money, PayRules, Share, TripRules }
@@ -20,7 +19,7 @@ test "a few unrelated flights get the cheapest plan there is, with one known exc
   var rng = random.new(seed)
   rules = model.random_rules(edit rng)
   flights = model.random_flights(edit rng, 13)
-  (plan, _, _) = make_plan(flights, rules)
+  plan = make_plan(flights, rules).plan
   expect total_cost(plan) == model.least_cost(flights, rules) + known_excess(seed)
 }
 
@@ -47,7 +46,7 @@ test "chained flights nearly always get the cheapest plan, and one gets a much d
 
   excesses = List.filled_by(600, seed => {
     (flights, rules) = model.airline(draw, seed, 16)
-    excess(total_cost(make_plan(flights, rules).0), model.least_cost(flights, rules))
+    excess(total_cost(make_plan(flights, rules).plan), model.least_cost(flights, rules))
   })
 
   expect (excesses.count(over => over > 0), excesses.count(over => over > 1), excesses.max())
@@ -72,7 +71,7 @@ test "2,100 flights get a plan within 1% of the cheapest" {
     flights.append(days_later(few, 50 * part))
   }
 
-  expect excess(total_cost(make_plan(flights, rules).0), least) <= 1
+  expect excess(total_cost(make_plan(flights, rules).plan), least) <= 1
 }
 
 // Crews could keep to their own aircraft, so the chance to change at a hub should cost nothing.
@@ -89,7 +88,7 @@ test "aircraft that meet at a hub cost within 1% of keeping apart, with one know
     flights.extend(own.filter(leg => coverable.has(leg)))
   }
 
-  (plan, _, _) = make_plan(flights.sorted_by(leg => leg.departs), rules)
+  plan = make_plan(flights.sorted_by(leg => leg.departs), rules).plan
   expect plan.uncovered.is_empty()
   if seed == 8 {
     expect excess(total_cost(plan), apart) == 6.46
@@ -102,7 +101,7 @@ test "a hub with 100 spokes costs no more than 100 hubs with one" {
   set_time_limit(120s)
   rules = samples.example_rules()
   flights = List.filled_by(100, i => two_banks_a_day("S{i}")).flat_map(legs => legs)
-  (plan, _, _) = make_plan(flights.sorted_by(leg => leg.departs), rules)
+  plan = make_plan(flights.sorted_by(leg => leg.departs), rules).plan
   expect total_cost(plan) <= model.least_cost(two_banks_a_day("S0"), rules) * 100
 }
 
@@ -140,7 +139,7 @@ test "four flights get the cheapest plan, though it doesn't have the likeliest t
     `)
 
   expect model.least_cost(flights, airline) == 2794.32
-  expect total_cost(make_plan(flights, airline).0) == 2794.32
+  expect total_cost(make_plan(flights, airline).plan) == 2794.32
 }
 
 test "a schedule that's too large for the model still gets a plan that passes the checks" {
@@ -148,7 +147,7 @@ test "a schedule that's too large for the model still gets a plan that passes th
   var rng = random.new(each(0..10))
   rules = model.random_rules(edit rng)
   flights = model.random_flights(edit rng, 50)
-  (plan, obstacles, _) = make_plan(flights, rules)
+  Outcome { plan, obstacles, .. } = make_plan(flights, rules)
   worked = plan.trips.flat_map(trip => model.flights_of(trip, :work))
   expect worked.size + obstacles.size == 50
 }
@@ -168,7 +167,7 @@ test "crews ride or stay the night, whichever is cheaper" {
   for (hotel_night, nights, rides) in [(Money(100), 1, 0), (Money(5000), 0, 2)] {
     var rules = usual_rules()
     rules.expenses.hotel_night = hotel_night
-    costs = make_plan(flights, rules).0.trips.map(trip => pay.cost(trip, rules))
+    costs = make_plan(flights, rules).plan.trips.map(trip => pay.cost(trip, rules))
     expect costs.sum(cost => cost.nights) == nights and costs.sum(cost => cost.rides) == rides
   }
 
@@ -180,7 +179,7 @@ test "crews ride or stay the night, whichever is cheaper" {
       expenses: Expenses { hotel_night, ride: 200 },
     }
 
-    expect nights_and_rides(make_plan(flights, rules).0) == expected
+    expect nights_and_rides(make_plan(flights, rules).plan) == expected
   }
 }
 
@@ -196,7 +195,7 @@ test "a crew doesn't ride out and back for nothing, even if rides are free" {
 
   var rules = usual_rules()
   (rules.expenses.ride, rules.pay.ride_percent) = (0, 0)
-  rides = make_plan(flights, rules).0.trips.flat_map(trip => model.flights_of(trip, :ride))
+  rides = make_plan(flights, rules).plan.trips.flat_map(trip => model.flights_of(trip, :ride))
   expect rides == [flights[0]]
 }
 
@@ -218,7 +217,7 @@ test "no crew that rides all of another's work could take it over for the same m
   (flight_count, seeds) = each((16, 200), (60, 5))
   (flights, drawn) = model.airline(each(Draw.all), each(0..seeds), flight_count)
   rules = with_each_free(drawn)
-  trips = make_plan(flights, rules).0.trips
+  trips = make_plan(flights, rules).plan.trips
   for trip in trips {
     for rider in trips {
       taken = model.flights_of(trip, :work)
@@ -239,7 +238,7 @@ test "no trip could work its flights for the same money or less with only some o
   (flight_count, seeds) = each((16, 200), (60, 5))
   (flights, drawn) = model.airline(each(Draw.all), each(0..seeds), flight_count)
   rules = with_each_free(drawn)
-  for trip in make_plan(flights, rules).0.trips {
+  for trip in make_plan(flights, rules).plan.trips {
     own = trip.duties.flat_map(duty => duty.legs).map(leg => leg.flight)
     for other in model.legal_trips(own, rules) {
       if model.flights_of(other, :work) != model.flights_of(trip, :work) { continue }
@@ -252,7 +251,7 @@ test "no trip could work its flights for the same money or less with only some o
 test "flights at the very same times each get their own crew" {
   legs = [flight("AMS", "OSL", at(0, 800), 60), flight("OSL", "AMS", at(0, 1000), 60)]
   flights = legs.flat_map(leg => List.filled_by(5, i => Flight { ..leg, number: "F{i}" }))
-  (plan, _, _) = make_plan(flights, usual_rules())
+  plan = make_plan(flights, usual_rules()).plan
   expect plan.trips.size == 5 and plan.uncovered.is_empty()
 }
 
@@ -276,7 +275,7 @@ test "a trip may take every duty and minute that the limits allow, and no more" 
     var rules = usual_rules()
     rules.trip = TripRules { max_minutes, max_duties }
     rules.rest.max_minutes = 1000  // So that no crew can skip a flight.
-    expect make_plan(flights, rules).0.trips.size == trips
+    expect make_plan(flights, rules).plan.trips.size == trips
   }
 }
 
@@ -291,14 +290,14 @@ test "no price is so low or so high that a flight is dropped" {
   }
 
   coverable = model.flyable_trips(flights, rules).flat_map(trip => model.flights_of(trip, :work))
-  expect make_plan(flights, rules).0.uncovered == flights.filter(leg => not coverable.has(leg))
+  expect make_plan(flights, rules).plan.uncovered == flights.filter(leg => not coverable.has(leg))
 }
 
 const week_flights: Str = embed "../test/week.csv"
 const week_rules: Str = embed "../test/week.json"
 
 test "no crew is sent out for ZZ103, when another rides it and could work it" {
-  (plan, _, _) = make_plan(schedule.parse(week_flights), rules.parse(week_rules))
+  plan = make_plan(schedule.parse(week_flights), rules.parse(week_rules)).plan
   expect plan.uncovered.size == 5
   expect total_cost(plan) <= Money(129_037.87) - Money(1_746.37)
 }
@@ -313,7 +312,7 @@ test "a week of salaried crews who ride free has 14 nights and 3 rides, whatever
   airline.pay.per_hour = 0
   hotel_night = each(Money(380), Money(0), Money(0.01), Money(100_000_000))
   airline.expenses = Expenses { hotel_night, ride: 0 }
-  (plan, _, _) = make_plan(schedule.parse(week_flights), airline)
+  plan = make_plan(schedule.parse(week_flights), airline).plan
   expect plan.uncovered.size == 5 and total_cost(plan) == hotel_night * 14
   expect nights_and_rides(plan) == (14, 3)
 }
@@ -344,7 +343,7 @@ test "of the cheapest plans, the one with the fewest nights and rides wins, with
   (tie, draw, seed) = (each(Tie.all), each(Draw.all), each(0..100))
   (flights, drawn) = model.airline(draw, seed, 14)
   rules = with_ties(drawn, tie)
-  (plan, _, _) = make_plan(flights, rules)
+  plan = make_plan(flights, rules).plan
   (nights, rides) = nights_and_rides(plan)
   (least, fewest) = model.best_totals(flights, rules)
   known_extra = if (tie, draw, seed) == (Tie.free_rides, Draw.busy_ordinary, 15) { 3 } else { 0 }
@@ -363,7 +362,7 @@ test "700 flights with something free get the cheapest plan, and nearly the fewe
     flights.append(days_later(few, 50 * part))
   }
 
-  (plan, _, _) = make_plan(flights, rules)
+  plan = make_plan(flights, rules).plan
   (nights, rides) = nights_and_rides(plan)
   expect total_cost(plan) == least
   expect (nights + rides) * 100 <= fewest * 105
@@ -391,15 +390,14 @@ test "keeping trips uncovers no flight, and keeping the result changes nothing" 
   (flight_count, seeds) = each((16, 200), (60, 5))
   seed = each(0..seeds)
   (first_flights, first_rules) = model.airline(each(Draw.all), seed, flight_count)
-  published = make_plan(first_flights, first_rules).0.trips
+  published = make_plan(first_flights, first_rules).plan.trips
   (flights, rules, period) = disrupted(first_flights, first_rules, seed)
 
-  (plan, _, retimed) = make_plan(flights, rules, period, published)
-  _ = drops.explain(retimed, plan)
-  (afresh, _, _) = make_plan(flights, rules, period)
+  plan = make_plan(flights, rules, period, published).plan
+  afresh = make_plan(flights, rules, period).plan
   expect plan.uncovered.all(leg => afresh.uncovered.has(leg))
   for saved in [plan.trips, afresh.trips] {
-    expect make_plan(flights, rules, period, saved).0.trips
+    expect make_plan(flights, rules, period, saved).plan.trips
       == saved.map(trip => Trip { ..trip, status: :kept, is_retimed: false })
   }
 }

@@ -7,8 +7,8 @@ import ./rules { Rules }
 import ./schedule { Flight }
 import ./trips { Trip }
 
-// `published` has every saved trip at today's times, and `kept` has those that can still be flown.
-pub data Settled { published: List<Trip>, kept: List<Trip> }
+// `retimed` has every saved trip at today's times, and `kept` has those that can still be flown.
+pub data Settled { retimed: List<Trip>, kept: List<Trip> }
 
 // `flights` is the whole schedule, past or not.
 pub fn settle(
@@ -18,7 +18,7 @@ pub fn settle(
   rules: Rules,
   period: Period,
 ) -> Settled {
-  claim are_retimings(result.published, saved)
+  claim are_retimings(result.retimed, saved)
 
   timetable = Timetable(flights)
   nearest = saved.map(trip => timetable.retime(trip, (_, _) => true))
@@ -47,9 +47,9 @@ type Contest {
   first_choices: Map<Flight, Flight>,
 }
 
-fn Contest.keep(self, take published: List<Trip>) -> Settled {
-  kept = keeping.keep(published, @flights, @stranded, @rules, @period)
-  Settled { published, kept }
+fn Contest.keep(self, take retimed: List<Trip>) -> Settled {
+  kept = keeping.keep(retimed, @flights, @stranded, @rules, @period)
+  Settled { retimed, kept }
 }
 
 fn Settled.kept_numbers(self) -> Set<Int> { Set.of(@kept.map(trip => trip.number)) }
@@ -71,7 +71,7 @@ fn work_of(trips: [Trip], saved: [Trip]) -> List<Work> {
 // a rider gives that up to a crew that was published to work it.
 fn Contest.held_work(self, settled: Settled) -> List<Work> {
   kept = settled.kept_numbers()
-  work_of(settled.published, @saved).filter(work => {
+  work_of(settled.retimed, @saved).filter(work => {
     kept.has(@saved[work.crew].number) or @period.is_past(work.flight)
   })
 }
@@ -128,17 +128,17 @@ const open_rounds = 12
 // In each round, every crew follows the nearest flights that it can win. That changes which crews
 // are kept, and so which flights are held. It ends when nobody moves.
 fn Contest.run_rounds(self, edit settled: Settled) {
-  proved require are_retimings(settled.published, @saved)
-  claim are_retimings(settled.published, @saved)
+  proved require are_retimings(settled.retimed, @saved)
+  claim are_retimings(settled.retimed, @saved)
 
   var winners = Winners(), round = 0
   loop {
     winners = @winners(@held_work(settled), if round < open_rounds { Map() } else { winners })
     next = List.filled_by(@saved.size, crew => {
-      @follow(crew, settled.published[crew], (saved, flight) => @can_win(saved, flight, winners))
+      @follow(crew, settled.retimed[crew], (saved, flight) => @can_win(saved, flight, winners))
     })
 
-    if next == settled.published { return }
+    if next == settled.retimed { return }
     settled = @keep(next)
     round += 1
   }
@@ -168,13 +168,13 @@ fn Contest.follow(self, crew: Int, present: Trip, may_have: fn(Flight, Flight) -
 // Each crew that has lost a flight follows the nearest that are free. Those that no other such crew
 // outbids go first. If none of them can, it's the first by number that isn't kept yet.
 fn Contest.hand_out_free_flights(self, edit settled: Settled, nearest: [Trip]) {
-  proved require are_retimings(settled.published, @saved)
-  claim are_retimings(settled.published, @saved)
+  proved require are_retimings(settled.retimed, @saved)
+  claim are_retimings(settled.retimed, @saved)
 
   var tried = List<List<Trip>>()
   loop {
     hopes = @on_free_flights(settled, nearest)
-    movers = List.filled_by(hopes.size, i => i).filter(i => hopes[i] != settled.published[i])
+    movers = List.filled_by(hopes.size, i => i).filter(i => hopes[i] != settled.retimed[i])
     moves = movers.map(crew => hopes[crew])
     if moves.is_empty() or tried.has(moves) { return }
     tried.push(moves)
@@ -183,9 +183,9 @@ fn Contest.hand_out_free_flights(self, edit settled: Settled, nearest: [Trip]) {
     var has_moved = false
     for crew in movers.sorted_by(crew => (outbid.has(crew), kept.has(@saved[crew].number))) {
       if has_moved and outbid.has(crew) { break }
-      var published = settled.published
-      published[crew] = hopes[crew]
-      trial = @keep(published)
+      var retimed = settled.retimed
+      retimed[crew] = hopes[crew]
+      trial = @keep(retimed)
       if @outbid_crews(trial).is_empty() and trial.kept_numbers().has_all(settled.kept_numbers()) {
         (settled, has_moved) = (trial, true)
       }
@@ -194,12 +194,12 @@ fn Contest.hand_out_free_flights(self, edit settled: Settled, nearest: [Trip]) {
 }
 
 fn Contest.on_free_flights(self, settled: Settled, nearest: [Trip]) -> List<Trip> {
-  proved require are_retimings(settled.published, @saved)
+  proved require are_retimings(settled.retimed, @saved)
   claim are_retimings(result, @saved)
 
   winners = @winners(@held_work(settled))
   List.filled_by(@saved.size, crew => {
-    present = settled.published[crew]
+    present = settled.retimed[crew]
     if present == nearest[crew] { return present }
     @follow(crew, present, (saved, flight) => {
       winners.get(flight) is not some(best) or best == @bid(saved, flight)

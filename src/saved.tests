@@ -25,7 +25,7 @@ test "a plan is read back as it was, with its rows and columns in any order" {
   set_time_limit(120s)
   seed = each(0..20)
   (flights, rules) = model.airline(each(Draw.all), seed, 16)
-  trips = planner.make_plan(flights, rules).0.trips
+  trips = planner.make_plan(flights, rules).plan.trips
   var rng = random.new(seed), lines = write(trips, rules).lines().map(line => "{line},note")
   var columns = List.filled_by(9, i => i)
   rng.shuffle(edit lines[1..])
