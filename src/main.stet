@@ -12,6 +12,7 @@ import ./rules { Rules }
 import ./saved
 import ./schedule { Flight }
 import ./trips { Trip }
+import ./warnings
 
 // Chains flights into cheap, legal crew trips that start and end at base.
 data Options {
@@ -58,23 +59,6 @@ fn read_period(from: Text?) -> Period {
   Period { start }
 }
 
-fn warn(flights: [Flight], airline: Rules) {
-  // A misspelled airport would quietly lose its base, its own connection time or its zone.
-  for airport in airline.airports_missing_from(flights) {
-    Log.line("crew-trips: warning: the rules name {airport}, but no flight goes to or from it")
-  }
-
-  zoneless = airline.airports_needing_zones(flights)
-  if not zoneless.is_empty() {
-    Log.line(
-      system.unquoted_line(
-        "crew-trips: warning: duty.shorter may be missed, since flights depart in UTC from airports "
-          + "that aren't in time_zones: {zoneless.join(", ")}"
-      )
-    )
-  }
-}
-
 data Output { printed: Text, csv: Text }
 
 fn run(options: Options) -> Output {
@@ -87,11 +71,7 @@ fn run(options: Options) -> Output {
     fail BadInput { message: "trip {e.highest} leaves too few numbers for the new trips" }
   }
 
-  unfinished = outcome.retimed.filter(trip => not period.has_passed(trip))
-  warn(flights + unfinished.flat_map(trip => period.past_flights(trip)), airline)
-  for warning in report.unconfirmed_legs(outcome.plan, flights) {
-    Log.line("crew-trips: warning: {system.unquoted_line(warning)}")
-  }
+  for warning in warnings.find(outcome, flights) { Log.line(report.warning_line(warning, airline)) }
 
   dropped = options.keep.map(_ => outcome.dropped)
   Output {

@@ -1,5 +1,6 @@
-// Writes a plan for people to read. Times are local to their airports.
+// Writes a plan and its warnings for people to read. Times are local to their airports.
 import printf
+import system
 import unicode
 import ./clock { Offset, length_text }
 import ./drops { Dropped }
@@ -9,6 +10,7 @@ import ./reach { Obstacle }
 import ./rules { Money, Rules }
 import ./schedule { Flight }
 import ./trips { Duty, Status, Trip }
+import ./warnings { UnconfirmedLeg, Warning }
 
 // `dropped` is none if no saved plan was given, and then trips aren't called kept or new.
 pub fn write(plan: Plan, obstacles: Map<Flight, Obstacle>, dropped: List<Dropped>? = none) -> Text {
@@ -36,6 +38,26 @@ pub fn write(plan: Plan, obstacles: Map<Flight, Obstacle>, dropped: List<Dropped
   out
 }
 
+pub fn warning_line(warning: Warning, rules: Rules) -> LogLine {
+  match warning {
+    :unused_airport(airport) =>
+      "crew-trips: warning: the rules name {airport}, but no flight goes to or from it"
+    :missing_zones(airports) => system.unquoted_line(
+      "crew-trips: warning: duty.shorter may be missed, since flights depart in UTC from airports "
+        + "that aren't in time_zones: {airports.join(", ")}"
+    )
+    :unconfirmed_leg(leg) =>
+      "crew-trips: warning: {system.unquoted_line(unconfirmed_text(leg, rules))}"
+  }
+}
+
+fn unconfirmed_text(leg: UnconfirmedLeg, rules: Rules) -> Text {
+  flight = leg.flight
+  departs = time_at(flight.from, flight.departs, flight.from_offset, rules)
+  "trip {leg.trip} counts {flight.number} from {flight.from} at {departs} as flown, "
+    + "but it isn't scheduled as saved"
+}
+
 table status_label(status: Status, is_retimed: Bool) -> Str {
   :new       | _     => "new"
   :kept      | false => "kept"
@@ -53,20 +75,6 @@ fn dropped_text(trip: Dropped) -> Text {
 
   crew = if trip.crew_at is some(airport) { "; its crew is at {airport}" } else { "" }
   "  Trip {trip.number}: {printf.replace_control_chars(reason)}{crew}\n"
-}
-
-// A crew whose past flight was canceled may not be where its trip says. A schedule may omit the
-// past, so this ignores legs that depart before its first flight.
-pub fn unconfirmed_legs(plan: Plan, scheduled: [Flight]) -> List<Text> {
-  known = Set.of(scheduled)
-  begins = scheduled.map(flight => flight.departs).min() else return []
-  plan.trips.filter_map(trip => {
-    past = plan.period.past_flights(trip)
-    flight = try past.first_where(flight => flight.departs >= begins and not known.has(flight))
-    departs = time_at(flight.from, flight.departs, flight.from_offset, plan.rules)
-    "trip {trip.number} counts {flight.number} from {flight.from} at {departs} as flown, "
-      + "but it isn't scheduled as saved"
-  })
 }
 
 fn tally(plan: Plan, dropped: Int) -> Text {
