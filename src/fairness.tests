@@ -114,10 +114,10 @@ fn Day.grant(self, wishes: [Wish], kept: [Int]) -> List<Trip> {
 // An outcome is fair if the trips that were supposed to be kept are just those that can then fly.
 // This returns it if every guess leads there. Otherwise crews stand in each other's way, and
 // rivals.tests has the rules for that.
-fn Day.fair_outcome(self, stranded: [Flight]) -> List<Trip>? {
+fn Day.fair_outcome(self, blocked: [Flight]) -> List<Trip>? {
   flyable = List.filled_by(32, guess => {
     numbers = [1, 2, 3, 4, 5].filter(number => (guess & bit(number)) != 0)
-    keeping.keep(@supposing(numbers), @flights, stranded, @rules, @period)
+    keeping.keep(@supposing(numbers), @flights, blocked, @rules, @period)
   })
 
   var guesses = List.filled_by(32, guess => guess)
@@ -163,9 +163,9 @@ test "the fair outcome's trips are kept, and no trip is told that a flight is go
   set_time_limit(120s)
   var rng = random.new(each(0..8000))
   day = disrupted_day(edit rng)
-  stranded = day.flights.filter(flight => flight.from == "MAD")
-  settled = rivals.settle(day.saved, day.flights, stranded, day.rules, day.period)
-  fair = day.fair_outcome(stranded) else return
+  blocked = day.flights.filter(flight => flight.from == "MAD")
+  settled = rivals.settle(day.saved, day.flights, blocked, day.rules, day.period)
+  fair = day.fair_outcome(blocked) else return
 
   for i, trip in settled.retimed {
     on_free = day.on_free_flights(day.saved[i], settled)

@@ -5,12 +5,12 @@ import ./rules { Rules }
 import ./schedule { Flight }
 import ./trips { Trip }
 
-// Returns every published trip that can be kept. The `stranded` flights are those that no new trip
+// Returns every published trip that can be kept. The `blocked` flights are those that no new trip
 // can cover, so a crew can only ride one if a kept crew works it, or takes it on as more work.
 pub fn keep(
   retimed: [Trip],
   flights: [Flight],
-  stranded: [Flight],
+  blocked: [Flight],
   rules: Rules,
   period: Period,
 ) -> List<Trip> {
@@ -21,7 +21,7 @@ pub fn keep(
       and legality.is_legal(trip, rules)
   })
 
-  var aboard = Map.of(stranded, flight => (flight, List<Int>()))
+  var aboard = Map.of(blocked, flight => (flight, List<Int>()))
   for crew, trip in legal {
     for leg in trip.legs() {
       if edit aboard.get(leg.flight) is some(crews) { crews.push(crew) }
@@ -30,7 +30,7 @@ pub fn keep(
 
   trips = legal.map(trip => Trip { ..trip, status: :kept })
   var search = Search { rules, trips, aboard, kept: List.filled(trips.size, none) }
-  for flight in stranded { search.drop_stuck_riders(flight) }
+  for flight in blocked { search.drop_stuck_riders(flight) }
 
   // Once a crew is kept, all its rides are covered, so nobody can need it to work anything else.
   // That's why keeping one trip never stands in the way of a later one.
@@ -42,7 +42,7 @@ pub fn keep(
   search.kept.filter_map(trip => trip)
 }
 
-// A crew is known by its trip's position. `aboard` lists the crews on each stranded flight, except
+// A crew is known by its trip's position. `aboard` lists the crews on each blocked flight, except
 // those that have been dropped.
 type Search { rules: Rules, trips: List<Trip>, aboard: Map<Flight, List<Int>>, kept: List<Trip?> }
 
@@ -87,11 +87,11 @@ fn Search.is_covered(self, flight: Flight) -> Bool {
   crews.any(crew => @kept[crew] is some(trip) and trip.has(flight, :work))
 }
 
-// The crews that could work a stranded flight. Its published crew has to come first, so that a
+// The crews that could work a blocked flight. Its published crew has to come first, so that a
 // rider only gets it if that crew can't be kept.
 fn Search.offers(self, flight: Flight) -> List<Offer> {
   var offers = List<Offer>()
-  for crew in @aboard.get(flight) else panic("only a stranded flight needs offers") {
+  for crew in @aboard.get(flight) else panic("only a blocked flight needs offers") {
     trip = @kept[crew] else @trips[crew]
     if trip.has(flight, :work) {
       offers.insert(0, Offer { crew, trip })

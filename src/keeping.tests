@@ -13,7 +13,7 @@ fn under_way(number: Int, legs: [(Role, Flight)]) -> Trip {
   Trip { ..trip([[work("AMS", "OSL", at(0, 800) + number, 60)], home]), number, status: :kept }
 }
 
-fn keep_stranded(published: [Trip], flights: [Flight], max_flights: Int) -> List<Trip> {
+fn keep_blocked(published: [Trip], flights: [Flight], max_flights: Int) -> List<Trip> {
   var rules = usual_rules()
   rules.duty.max_flights = max_flights
   keep(published, flights, flights, rules, second_day)
@@ -29,14 +29,14 @@ test "a trip isn't kept if a leg that's still to come differs from every flight"
   )
 
   published = [under_way(1, [(:work, to_cph), (:work, to_ams)])]
-  expect keep_stranded(published, [to_cph, other], 4).is_empty()
+  expect keep_blocked(published, [to_cph, other], 4).is_empty()
 }
 
 test "a crew works a flight that it was to ride if nobody else can, or else is dropped" {
   published = [under_way(1, [(:ride, to_cph), (:work, to_ams)])]
-  expect keep_stranded(published, [to_cph, to_ams], 2)
+  expect keep_blocked(published, [to_cph, to_ams], 2)
     == [Trip { ..under_way(1, [(:work, to_cph), (:work, to_ams)]), status: :more_work }]
-  expect keep_stranded(published, [to_cph, to_ams], 1).is_empty()
+  expect keep_blocked(published, [to_cph, to_ams], 1).is_empty()
 }
 
 test "two crews that ride each other's flights are both kept as they are" {
@@ -45,7 +45,7 @@ test "two crews that ride each other's flights are both kept as they are" {
     under_way(2, [(:work, to_cph), (:ride, to_ams)]),
   ]
 
-  expect keep_stranded(published, [to_cph, to_ams], each(1, 2)) == published
+  expect keep_blocked(published, [to_cph, to_ams], each(1, 2)) == published
 }
 
 test "crews share out the flights that they ride, so that all get home" {
@@ -55,7 +55,7 @@ test "crews share out the flights that they ride, so that all get home" {
     under_way(3, [(:ride, to_cph), (:ride, to_ams)]),
   ]
 
-  kept = keep_stranded(published, [to_cph, to_ams, later], 1)
+  kept = keep_blocked(published, [to_cph, to_ams, later], 1)
   expect kept.flat_map(trip => copy trip.flights(:work)[1..]) == [later, to_cph, to_ams]
 }
 
@@ -113,7 +113,7 @@ test "a trip is kept just if some way of sharing out the work lets it fly" {
   var rng = random.new(each(0..500))
   (published, flights) = homeward_crews(edit rng)
   max_flights = each(1, 2)
-  kept = keep_stranded(published, flights, max_flights)
+  kept = keep_blocked(published, flights, max_flights)
   expect kept.map(trip => trip.number) == flyable(published, flights, max_flights)
   for trip in kept {
     expect trip.last().leg_count(:work) <= max_flights

@@ -44,12 +44,12 @@ pub fn make_plan(
   flights = scheduled.filter(flight => not period.is_past(flight))
   network = Network(flights, rules)
   findings = reach.survey(network)
-  var stranded = List<Flight>()
+  var blocked = List<Flight>()
   for i, finding in findings {
-    if finding is :blocked(_) { stranded.push(flights[i]) }
+    if finding is :blocked(_) { blocked.push(flights[i]) }
   }
 
-  Settled { retimed, kept } = rivals.settle(saved, scheduled, stranded, rules, period)
+  Settled { retimed, kept } = rivals.settle(saved, scheduled, blocked, rules, period)
   kept_work = Set.of(kept.flat_map(trip => trip.flights(:work)))
   var crewed = List<Int>(), reserves = List<Route>(), obstacles = Map<Flight, Obstacle>()
   for i, finding in findings {

@@ -4,12 +4,12 @@ test "a report has each trip's duties, layovers and cost, and then the uncovered
   out = work("AMS", "LHR", at(0, 800), 60)
   back = work("LHR", "AMS", at(0, 1000), 70)
   morning = work("LHR", "AMS", at(1, 700), 60)
-  stranded = Flight { ..flight("AMS", "OSL", at(1, 2300), 120), number: "A\nB", to_offset: 60 }
+  uncovered = Flight { ..flight("AMS", "OSL", at(1, 2300), 120), number: "A\nB", to_offset: 60 }
   var trips = [trip([[out, back]]), trip([[ride("AMS", "LHR", at(0, 800), 60)], [morning]])]
   (trips[0].number, trips[1].number) = (1, 2)
-  plan = Plan.of([out.flight, back.flight, morning.flight, stranded], usual_rules(), trips)
+  plan = Plan.of([out.flight, back.flight, morning.flight, uncovered], usual_rules(), trips)
 
-  expect write(plan, Map.of_pairs([(stranded, Obstacle.no_way_home)])) == """
+  expect write(plan, Map.of_pairs([(uncovered, Obstacle.no_way_home)])) == """
     Trip 1 from AMS: 1 duty, 4:25 away, cost 386.50
       Duty 1: report 1970-01-01 07:00, release 1970-01-01 11:25, 4:25 on duty, 2:10 flying
         work  AMS480  AMS 1970-01-01 08:00  LHR 1970-01-01 09:00  1:00

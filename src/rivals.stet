@@ -14,7 +14,7 @@ pub data Settled { retimed: List<Trip>, kept: List<Trip> }
 pub fn settle(
   saved: [Trip],
   flights: [Flight],
-  stranded: [Flight],
+  blocked: [Flight],
   rules: Rules,
   period: Period,
 ) -> Settled {
@@ -23,7 +23,7 @@ pub fn settle(
   timetable = Timetable(flights)
   nearest = saved.map(trip => timetable.retime(trip, (_, _) => true))
   first_choices = Map.of(work_of(nearest, saved), work => (work.saved, work.flight))
-  contest = Contest { saved, flights, stranded, rules, period, timetable, first_choices }
+  contest = Contest { saved, flights, blocked, rules, period, timetable, first_choices }
 
   // Handing out flights ends any deadlock. Crews that it had shut out then get to bid again.
   var settled = contest.keep(contest.opening(nearest))
@@ -40,7 +40,7 @@ pub fn settle(
 type Contest {
   saved: [Trip],
   flights: [Flight],
-  stranded: [Flight],
+  blocked: [Flight],
   rules: read Rules,
   period: Period,
   timetable: read Timetable,
@@ -48,7 +48,7 @@ type Contest {
 }
 
 fn Contest.keep(self, take retimed: List<Trip>) -> Settled {
-  kept = keeping.keep(retimed, @flights, @stranded, @rules, @period)
+  kept = keeping.keep(retimed, @flights, @blocked, @rules, @period)
   Settled { retimed, kept }
 }
 
@@ -135,7 +135,7 @@ fn Contest.run_rounds(self, edit settled: Settled) {
   loop {
     winners = @winners(@held_work(settled), if round < open_rounds { Map() } else { winners })
     next = List.filled_by(@saved.size, crew => {
-      @follow(crew, settled.retimed[crew], (saved, flight) => @can_win(saved, flight, winners))
+      @choose_trip(crew, settled.retimed[crew], (saved, flight) => @can_win(saved, flight, winners))
     })
 
     if next == settled.retimed { return }
@@ -147,7 +147,12 @@ fn Contest.run_rounds(self, edit settled: Settled) {
 // A crew's trip on the nearest flights that it may have. If it can't fly those, it stays on its
 // `present` ones if it may, and otherwise takes no second choice. But a leg that was saved as past
 // has to, since it would count as flown.
-fn Contest.follow(self, crew: Int, present: Trip, may_have: fn(Flight, Flight) -> Bool) -> Trip {
+fn Contest.choose_trip(
+  self,
+  crew: Int,
+  present: Trip,
+  may_have: fn(Flight, Flight) -> Bool,
+) -> Trip {
   proved require 0 <= crew < @saved.size, is_retiming(present, @saved[crew])
   claim is_retiming(result, @saved[crew])
 
@@ -201,7 +206,7 @@ fn Contest.on_free_flights(self, settled: Settled, nearest: [Trip]) -> List<Trip
   List.filled_by(@saved.size, crew => {
     present = settled.retimed[crew]
     if present == nearest[crew] { return present }
-    @follow(crew, present, (saved, flight) => {
+    @choose_trip(crew, present, (saved, flight) => {
       winners.get(flight) is not some(best) or best == @bid(saved, flight)
     })
   })

@@ -17,10 +17,10 @@ fn crew(number: Int, flights: [Flight]) -> Trip {
 }
 
 // Each kept trip's number and work, as in "1: 8:00 12:00".
-fn outcome(saved: [Trip], flights: [Flight], stranded: [Flight] = [], from: Int = 0) -> List<Text> {
+fn outcome(saved: [Trip], flights: [Flight], blocked: [Flight] = [], from: Int = 0) -> List<Text> {
   var rules = usual_rules()
   rules.duty.max_flights = 2
-  settle(saved, flights, stranded, rules, Period { start: at(0, from) }).kept.map(trip => {
+  settle(saved, flights, blocked, rules, Period { start: at(0, from) }).kept.map(trip => {
     times = trip.flights(:work).map(flight => clock.length_text(flight.departs))
     "{trip.number}: {times.join(" ")}"
   })
@@ -60,7 +60,7 @@ test "a trip that's dropped, for any of the three reasons, holds no flight again
   rider = Trip { ..trip([[first, hop, Leg { flight: home(1200), role: :work }]]), number: 1 }
   flights = [first.flight, hop.flight, out(1030), home(1200)]
   expect outcome([rider, two_crews[1]], flights) == ["1: 8:00 12:00"]
-  expect outcome([rider, two_crews[1]], flights, stranded: [hop.flight]) == ["2: 10:30 12:00"]
+  expect outcome([rider, two_crews[1]], flights, blocked: [hop.flight]) == ["2: 10:30 12:00"]
 }
 
 test "if two crews each lose a flight to the other, the first is kept" {
@@ -83,7 +83,7 @@ test "if a flight's winner can't get home without the loser's work, both are dro
   loser = trip([[Leg { ..first, role: :ride }, hop, Leg { flight: home(1200), role: :work }]])
   winner = trip([[first, Leg { ..hop, role: :ride }, Leg { flight: home(1300), role: :work }]])
   saved = [Trip { ..loser, number: 1 }, Trip { ..winner, number: 2 }]
-  expect outcome(saved, [first.flight, hop.flight, home(1300)], stranded: [hop.flight]).is_empty()
+  expect outcome(saved, [first.flight, hop.flight, home(1300)], blocked: [hop.flight]).is_empty()
 }
 
 test "if two crews each lose a flight to the other, and have second choices, both are kept" {
