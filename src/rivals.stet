@@ -1,4 +1,5 @@
 // Retimes the published trips, and decides who gets a flight that two of them would work.
+import ./bids { Ranking, Work, work_of }
 import ./keeping
 import ./legality
 import ./period { Period }
@@ -22,8 +23,8 @@ pub fn settle(
 
   timetable = Timetable(flights)
   nearest = saved.map(trip => timetable.retime(trip, (_, _) => true))
-  first_choices = Map.of(work_of(nearest, saved), work => (work.saved, work.flight))
-  contest = Contest { saved, flights, blocked, rules, period, timetable, first_choices }
+  ranking = Ranking(work_of(nearest, saved))
+  contest = Contest { saved, flights, blocked, rules, period, timetable, ranking }
 
   // Handing out flights ends any deadlock. Crews that it had shut out then get to bid again.
   var settled = contest.keep(contest.opening(nearest))
@@ -35,8 +36,7 @@ pub fn settle(
   settled
 }
 
-// A crew is known by its saved trip's position. `first_choices` has the nearest flight to each that
-// was saved as work.
+// A crew is known by its saved trip's position.
 type Contest {
   saved: [Trip],
   flights: [Flight],
@@ -44,7 +44,7 @@ type Contest {
   rules: read Rules,
   period: Period,
   timetable: read Timetable,
-  first_choices: Map<Flight, Flight>,
+  ranking: read Ranking,
 }
 
 fn Contest.keep(self, take retimed: List<Trip>) -> Settled {
@@ -53,19 +53,6 @@ fn Contest.keep(self, take retimed: List<Trip>) -> Settled {
 }
 
 fn Settled.kept_numbers(self) -> Set<Int> { Set.of(@kept.map(trip => trip.number)) }
-
-// A crew would work `flight` in place of the one that was `saved`.
-data Work { crew: Int, saved: Flight, flight: Flight }
-
-fn work_of(trips: [Trip], saved: [Trip]) -> List<Work> {
-  var all = List<Work>()
-  for crew, trip in trips {
-    was = saved[crew].flights(:work)
-    for i, flight in trip.flights(:work) { all.push(Work { crew, saved: was[i], flight }) }
-  }
-
-  all
-}
 
 // A crew that isn't kept only holds its past flights against others. More work is left out, since
 // a rider gives that up to a crew that was published to work it.
@@ -76,46 +63,12 @@ fn Contest.held_work(self, settled: Settled) -> List<Work> {
   })
 }
 
-// The lowest bid for a flight wins. No two legs were saved as working one departure, so there are
-// no ties, and a leg that hasn't moved is never outbid.
-data Bid { is_second_choice: Bool, shift: Int, saved_departure: Int }
-
-Bid is Ordered
-
-fn Contest.bid(self, saved: Flight, flight: Flight) -> Bid {
-  Bid {
-    is_second_choice: flight != saved and @first_choices.get(saved) != flight,
-    shift: retiming.shift(saved, flight),
-    saved_departure: saved.departs,
-  }
-}
-
-// The winning bid for each flight that's held.
-type Winners = Map<Flight, Bid>
-
-fn Contest.winners(self, held: [Work], take earlier: Winners = Map()) -> Winners {
-  var winners = earlier
-  for work in held {
-    if @can_win(work.saved, work.flight, winners) {
-      winners[work.flight] = @bid(work.saved, work.flight)
-    }
-  }
-
-  winners
-}
-
-fn Contest.can_win(self, saved: Flight, flight: Flight, winners: Winners) -> Bool {
-  winners.get(flight) is not some(best) or @bid(saved, flight) <= best
-}
-
 // A schedule may omit the past, so a past leg starts out as flown if a nearer leg wants its flight.
 // Otherwise two crews could be dropped just for following each other's later flights.
 fn Contest.opening(self, nearest: [Trip]) -> List<Trip> {
   claim are_retimings(result, @saved)
 
-  wanted = work_of(nearest, @saved)
-  winners = @winners(wanted)
-  beaten = wanted.filter(work => not @can_win(work.saved, work.flight, winners))
+  beaten = @ranking.losers(work_of(nearest, @saved))
   flown = Set.of(beaten.map(work => work.saved).filter(saved => @period.is_past(saved)))
   @saved.map(trip => @timetable.retime(trip, (saved, _) => not flown.has(saved)))
 }
@@ -131,11 +84,12 @@ fn Contest.run_rounds(self, edit settled: Settled) {
   proved require are_retimings(settled.retimed, @saved)
   claim are_retimings(settled.retimed, @saved)
 
-  var winners = Winners(), round = 0
+  var winners = @ranking.winners([]), round = 0
   loop {
-    winners = @winners(@held_work(settled), if round < open_rounds { Map() } else { winners })
+    held = @held_work(settled)
+    if round < open_rounds { winners = @ranking.winners(held) } else { winners.add(held) }
     next = List.filled_by(@saved.size, crew => {
-      @choose_trip(crew, settled.retimed[crew], (saved, flight) => @can_win(saved, flight, winners))
+      @choose_trip(crew, settled.retimed[crew], (saved, flight) => winners.can_win(saved, flight))
     })
 
     if next == settled.retimed { return }
@@ -166,7 +120,8 @@ fn Contest.choose_trip(
 
   if may_stay and legality.is_legal(present, @rules) { return present }
   @timetable.retime(@saved[crew], (saved, flight) => {
-    may_have(saved, flight) and (@period.is_past(saved) or not @bid(saved, flight).is_second_choice)
+    may_have(saved, flight)
+      and (@period.is_past(saved) or not @ranking.is_second_choice(saved, flight))
   })
 }
 
@@ -202,19 +157,15 @@ fn Contest.on_free_flights(self, settled: Settled, nearest: [Trip]) -> List<Trip
   proved require are_retimings(settled.retimed, @saved)
   claim are_retimings(result, @saved)
 
-  winners = @winners(@held_work(settled))
+  winners = @ranking.winners(@held_work(settled))
   List.filled_by(@saved.size, crew => {
     present = settled.retimed[crew]
     if present == nearest[crew] { return present }
-    @choose_trip(crew, present, (saved, flight) => {
-      winners.get(flight) is not some(best) or best == @bid(saved, flight)
-    })
+    @choose_trip(crew, present, (saved, flight) => winners.is_free_for(saved, flight))
   })
 }
 
 // The crews that would be a flight's second working crew.
 fn Contest.outbid_crews(self, settled: Settled) -> Set<Int> {
-  held = @held_work(settled)
-  winners = @winners(held)
-  Set.of(held.filter(work => not @can_win(work.saved, work.flight, winners)).map(work => work.crew))
+  Set.of(@ranking.losers(@held_work(settled)).map(work => work.crew))
 }
