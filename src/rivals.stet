@@ -1,4 +1,18 @@
-// Retimes the published trips, and decides who gets a flight that two of them would work.
+// Puts the saved trips at today's times, and decides who gets a flight that several would work.
+//
+// The rule is that each working leg follows the nearest flight that no better bid holds, and that a
+// crew only holds flights if it's kept. src/bids.stet says which bid is better, and `choose_trip`
+// what becomes of a crew that can't fly the result.
+//
+// That's circular, since whether a crew is kept depends on the flights that it gets. So `settle`
+// searches for an outcome that meets the rule, in two steps:
+// 1. Rounds of bidding, until nobody moves. On most days that's all it takes.
+// 2. Crews may each lose a flight to another, so that none is kept and their flights are free. No
+//    bid can settle that deadlock, so the free flights are handed out, a crew at a time.
+//
+// The past makes three exceptions, which are together at the end of this file. Nothing here is
+// proved to meet the rule. src/fairness.tests compares it with a model, and `Plan.of` refuses a
+// plan in which a flight has two crews.
 import ./bids { Ranking, Work, work_of }
 import ./keeping
 import ./legality
@@ -11,7 +25,19 @@ import ./trips { Trip }
 // `retimed` has every saved trip at today's times, and `kept` has those that can still be flown.
 pub data Settled { retimed: List<Trip>, kept: List<Trip> }
 
-// `flights` is the whole schedule, past or not.
+// Ending a deadlock changes who's kept, so the crews that it shut out get to bid again in a second
+// pass. That two are enough is only measured: on 100,000 of fairness.tests' days, the second
+// changed 79 outcomes, and a third changed none.
+const passes = 2
+
+// In an open round, a crew's earlier bids are forgotten. Crews in a deadlock would then win and
+// lose by turns for ever, so after this many, every bid stands. Any number would end the rounds,
+// but too few cut short a chain of crews that are making way for each other. On those same days,
+// two rounds kept fewer trips six times, and each number that was tried from 3 to 100 kept as many
+// as this.
+const open_rounds = 12
+
+// `flights` is the whole schedule, past or not, and no new trip can cover the `blocked` ones.
 pub fn settle(
   saved: [Trip],
   flights: [Flight],
@@ -26,9 +52,8 @@ pub fn settle(
   ranking = Ranking(work_of(nearest, saved))
   contest = Contest { saved, flights, blocked, rules, period, timetable, ranking }
 
-  // Handing out flights ends any deadlock. Crews that it had shut out then get to bid again.
   var settled = contest.keep(contest.opening(nearest))
-  for _ in 0..2 {
+  for _ in 0..passes {
     contest.run_rounds(edit settled)
     contest.hand_out_free_flights(edit settled, nearest)
   }
@@ -54,32 +79,16 @@ fn Contest.keep(self, take retimed: List<Trip>) -> Settled {
 
 fn Settled.kept_numbers(self) -> Set<Int> { Set.of(@kept.map(trip => trip.number)) }
 
-// A crew that isn't kept only holds its past flights against others. More work is left out, since
-// a rider gives that up to a crew that was published to work it.
+// More work is left out, since a rider gives that up to a crew that was published to work it.
 fn Contest.held_work(self, settled: Settled) -> List<Work> {
   kept = settled.kept_numbers()
   work_of(settled.retimed, @saved).filter(work => {
-    kept.has(@saved[work.crew].number) or @period.is_past(work.flight)
+    kept.has(@saved[work.crew].number) or @is_held_by_any_crew(work.flight)
   })
 }
 
-// A schedule may omit the past, so a past leg starts out as flown if a nearer leg wants its flight.
-// Otherwise two crews could be dropped just for following each other's later flights.
-fn Contest.opening(self, nearest: [Trip]) -> List<Trip> {
-  claim are_retimings(result, @saved)
-
-  beaten = @ranking.losers(work_of(nearest, @saved))
-  flown = Set.of(beaten.map(work => work.saved).filter(saved => @period.is_past(saved)))
-  @saved.map(trip => @timetable.retime(trip, (saved, _) => not flown.has(saved)))
-}
-
-// Crews that stand in each other's way would win and lose their flights by turns, for ever. So
-// after this many rounds no bid is withdrawn, and the flights that this leaves free are handed out
-// later.
-const open_rounds = 12
-
 // In each round, every crew follows the nearest flights that it can win. That changes which crews
-// are kept, and so which flights are held. It ends when nobody moves.
+// are kept, and so which flights are held.
 fn Contest.run_rounds(self, edit settled: Settled) {
   proved require are_retimings(settled.retimed, @saved)
   claim are_retimings(settled.retimed, @saved)
@@ -98,9 +107,12 @@ fn Contest.run_rounds(self, edit settled: Settled) {
   }
 }
 
-// A crew's trip on the nearest flights that it may have. If it can't fly those, it stays on its
-// `present` ones if it may, and otherwise takes no second choice. But a leg that was saved as past
-// has to, since it would count as flown.
+// A crew's trip, on flights that it may have. It's the first of these that applies:
+// 1. On the nearest flights, if it can fly those.
+// 2. On its `present` ones, so that a crew isn't dropped for going back to a flight that it had
+//    lost.
+// 3. Without the second choices that it may decline. A leg then stays as saved, so the trip is
+//    dropped for the flight that it lost, and not for one that was never its own.
 fn Contest.choose_trip(
   self,
   crew: Int,
@@ -110,23 +122,28 @@ fn Contest.choose_trip(
   proved require 0 <= crew < @saved.size, is_retiming(present, @saved[crew])
   claim is_retiming(result, @saved[crew])
 
-  trip = @timetable.retime(@saved[crew], may_have)
-  if legality.is_legal(trip, @rules) { return trip }
+  nearest = @timetable.retime(@saved[crew], may_have)
+  if legality.is_legal(nearest, @rules) { return nearest }
+  if @can_stay(crew, present, may_have) { return present }
+  @timetable.retime(@saved[crew], (saved, flight) => {
+    may_have(saved, flight) and not @may_decline(saved, flight)
+  })
+}
 
-  may_stay = work_of([present], [@saved[crew]]).all(work => {
+// Whether the trip is legal, and each leg works a flight that it may have, or is as saved if it may
+// have none.
+fn Contest.can_stay(self, crew: Int, present: Trip, may_have: fn(Flight, Flight) -> Bool) -> Bool {
+  has_its_flights = work_of([present], [@saved[crew]]).all(work => {
     choices = @timetable.near(work.saved).filter(flight => may_have(work.saved, flight))
     if choices.is_empty() { work.flight == work.saved } else { choices.has(work.flight) }
   })
 
-  if may_stay and legality.is_legal(present, @rules) { return present }
-  @timetable.retime(@saved[crew], (saved, flight) => {
-    may_have(saved, flight)
-      and (@period.is_past(saved) or not @ranking.is_second_choice(saved, flight))
-  })
+  has_its_flights and legality.is_legal(present, @rules)
 }
 
 // Each crew that has lost a flight follows the nearest that are free. Those that no other such crew
-// outbids go first. If none of them can, it's the first by number that isn't kept yet.
+// outbids go first. If none of them can, it's the first by number that isn't kept yet. This goes on
+// until nobody wants to move, or the same moves come up again.
 fn Contest.hand_out_free_flights(self, edit settled: Settled, nearest: [Trip]) {
   proved require are_retimings(settled.retimed, @saved)
   claim are_retimings(settled.retimed, @saved)
@@ -146,9 +163,7 @@ fn Contest.hand_out_free_flights(self, edit settled: Settled, nearest: [Trip]) {
       var retimed = settled.retimed
       retimed[crew] = hopes[crew]
       trial = @keep(retimed)
-      if @outbid_crews(trial).is_empty() and trial.kept_numbers().has_all(settled.kept_numbers()) {
-        (settled, has_moved) = (trial, true)
-      }
+      if @harms_nobody(trial, settled) { (settled, has_moved) = (trial, true) }
     }
   }
 }
@@ -165,7 +180,33 @@ fn Contest.on_free_flights(self, settled: Settled, nearest: [Trip]) -> List<Trip
   })
 }
 
-// The crews that would be a flight's second working crew.
+// Whether a move gives no flight two crews, and drops no trip that was kept before it.
+fn Contest.harms_nobody(self, trial: Settled, before: Settled) -> Bool {
+  @outbid_crews(trial).is_empty() and trial.kept_numbers().has_all(before.kept_numbers())
+}
+
 fn Contest.outbid_crews(self, settled: Settled) -> Set<Int> {
   Set.of(@ranking.losers(@held_work(settled)).map(work => work.crew))
+}
+
+// What follows is all that the past changes.
+
+// A past flight has been flown, so the crew that wins it holds it even if its trip isn't kept.
+fn Contest.is_held_by_any_crew(self, flight: Flight) -> Bool { @period.is_past(flight) }
+
+// A leg that was saved as past counts as flown if it stays as saved, since a schedule may omit the
+// past. So it can't decline a second choice: its trip would then pass for flown as saved.
+fn Contest.may_decline(self, saved: Flight, flight: Flight) -> Bool {
+  not @period.is_past(saved) and @ranking.is_second_choice(saved, flight)
+}
+
+// The trips before any bidding, on their nearest flights. But a leg that was saved as past starts
+// out as flown if a better bid wants that flight. Otherwise, where the schedule omits the past, two
+// crews could be dropped just for following each other's later flights.
+fn Contest.opening(self, nearest: [Trip]) -> List<Trip> {
+  claim are_retimings(result, @saved)
+
+  beaten = @ranking.losers(work_of(nearest, @saved))
+  flown = Set.of(beaten.map(work => work.saved).filter(saved => @period.is_past(saved)))
+  @saved.map(trip => @timetable.retime(trip, (saved, _) => not flown.has(saved)))
 }
