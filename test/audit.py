@@ -7,10 +7,7 @@ import io
 import itertools
 import json
 import math
-import os
 import re
-import subprocess
-import tempfile
 from datetime import datetime, timedelta, timezone
 from fractions import Fraction
 from pathlib import Path
@@ -246,17 +243,3 @@ def audit_period(flights, past, rules, numbers, output):
         ),
     ], summary
     return len(uncovered), sum(totals)
-
-
-def plan(flights_csv, rules_json):
-    """Returns what $PROGRAM prints."""
-    with tempfile.TemporaryDirectory() as folder:
-        flights, rules = Path(folder) / "flights.csv", Path(folder) / "rules.json"
-        flights.write_text(flights_csv)
-        rules.write_text(rules_json)
-        return subprocess.check_output([os.environ["PROGRAM"], flights, rules], text=True)
-
-
-def plan_and_audit(flights_csv, rules_json=EXAMPLE_RULES):
-    """Runs $PROGRAM, by default with the example's rules, and returns what `audit` does."""
-    return audit(flights_csv, rules_json, plan(flights_csv, rules_json))

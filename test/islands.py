@@ -3,11 +3,10 @@
 import itertools
 import json
 import random
-import resource
 
 from airline import schedule
 from audit import EXAMPLE_RULES, audit
-from replanning import run
+from program import run
 
 ISLANDS = ["AMS", "A", "B", "C"]
 HEADER = "flight,from,to,departs,arrives\n"
@@ -47,24 +46,19 @@ def hoppers(rng):
     return HEADER + "".join(rows), rules
 
 
-def timed(*inputs):
-    """Also returns the processor's seconds, which other work on the machine changes little."""
-    before = resource.getrusage(resource.RUSAGE_CHILDREN).ru_utime
-    return *run(*inputs), resource.getrusage(resource.RUSAGE_CHILDREN).ru_utime - before
-
-
 def plan_and_keep(flights_csv, rules, most_seconds):
     rules_json = json.dumps(rules)
-    output, saved, seconds = timed(flights_csv, rules_json)
-    assert seconds <= most_seconds, (seconds, most_seconds)
-    _, again, seconds = timed(flights_csv, rules_json, saved)
-    assert again == saved and seconds <= most_seconds, (seconds, most_seconds)
-    return audit(flights_csv, rules_json, output)
+    afresh = run(flights_csv, rules_json)
+    assert afresh.cpu_seconds <= most_seconds, (afresh.cpu_seconds, most_seconds)
+    again = run(flights_csv, rules_json, afresh.saved)
+    assert again.cpu_seconds <= most_seconds, (again.cpu_seconds, most_seconds)
+    assert again.saved == afresh.saved
+    return audit(flights_csv, rules_json, afresh.output)
 
 
 if __name__ == "__main__":
     # An ordinary week of about as many flights sets the pace, whatever the machine.
-    most_seconds = 2.5 * timed(schedule(120, days=7), EXAMPLE_RULES)[2]
+    most_seconds = 2.5 * run(schedule(120, days=7), EXAMPLE_RULES).cpu_seconds
     rules = json.loads(EXAMPLE_RULES)
     rules["connection"]["min_minutes"] = 10
 

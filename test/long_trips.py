@@ -4,8 +4,8 @@ import json
 import random
 import re
 
-from audit import EXAMPLE_RULES, plan_and_audit
-from replanning import run
+from audit import EXAMPLE_RULES
+from program import plan_and_audit, run
 
 
 def known_plan(days, seed):
@@ -31,7 +31,7 @@ def check(days, seed):
     known = known_plan(days, seed)
     limits = {"trip": {"max_minutes": 1440 * days, "max_duties": days}}
     rules_json = json.dumps(json.loads(EXAMPLE_RULES) | limits)
-    kept, _ = run(known, rules_json, published=known)
+    kept = run(known, rules_json, published=known).output
     assert kept.endswith("Trips: 70 kept, 0 dropped, 0 new\n")
     known_cents = int(re.sub("[,.]", "", re.search("Total cost (.*?):", kept)[1]))
 

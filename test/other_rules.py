@@ -4,7 +4,8 @@ import json
 import random
 
 from airline import HUBS, schedule
-from audit import DEFAULTS, plan_and_audit
+from audit import DEFAULTS
+from program import plan_and_audit
 
 
 def random_rules(rng):

@@ -7,8 +7,9 @@ import random
 from datetime import datetime, timedelta, timezone
 
 from airline import START, schedule
-from audit import audit, plan
+from audit import audit
 from other_rules import random_rules
+from program import run
 
 # Zones that change their clocks together, and when. The dates are past, so that the program's copy
 # of the zones and Python's agree.
@@ -56,6 +57,6 @@ for seed in range(36):
 
     in_utc = written(flights, lambda airport: 0 if airport in zoned else 90)
     anyhow = written(flights, lambda airport: rng.randint(-1439, 1439) if airport in zoned else 90)
-    output = plan(in_utc, json.dumps(rules))
+    output = run(in_utc, json.dumps(rules)).output
     audit(in_utc, json.dumps(rules), output)
-    assert plan(anyhow, json.dumps(rules)) == output
+    assert run(anyhow, json.dumps(rules)).output == output

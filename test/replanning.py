@@ -3,33 +3,15 @@
 import csv
 import io
 import json
-import os
 import random
 import re
-import subprocess
-import tempfile
 from collections import Counter
 from datetime import datetime, timedelta
-from pathlib import Path
 
 from airline import START, schedule
 from audit import EXAMPLE_RULES, audit_period, audit_trip, read_flights, read_rules
 from other_rules import random_rules
-
-
-def run(flights_csv, rules_json, published=None, start=None):
-    """Returns what $PROGRAM prints, and what it saves."""
-    with tempfile.TemporaryDirectory() as folder:
-        flights, rules, plan = (Path(folder) / name for name in ["flights", "rules", "plan"])
-        flights.write_text(flights_csv)
-        rules.write_text(rules_json)
-        command = [os.environ["PROGRAM"], flights, rules, "--save", plan]
-        if published:
-            plan.write_text(published)
-            command += ["--keep", plan]
-        if start:
-            command += ["--from", start.isoformat()]
-        return subprocess.check_output(command, text=True), plan.read_text()
+from program import run
 
 
 def read_trips(plan_csv):
@@ -114,9 +96,9 @@ def audit_replan(flights_csv, rules_json, published, start, output, saved):
 
 
 def replan(flights_csv, rules_json, published, start):
-    output, saved = run(flights_csv, rules_json, published, start)
+    output, saved, *_ = run(flights_csv, rules_json, published, start)
     audit_replan(flights_csv, rules_json, published, start, output, saved)
-    assert run(flights_csv, rules_json, saved, start)[1] == saved
+    assert run(flights_csv, rules_json, saved, start).saved == saved
     return output, saved
 
 
@@ -139,7 +121,7 @@ def disrupt(seed, retimed_share):
     """Returns the output after some changes to flights, and perhaps a lower limit on flying."""
     rng = random.Random(seed)
     flights_csv, rules_json = schedule(rng.randint(2, 4), days=5, seed=seed), random_rules(rng)
-    _, published = run(flights_csv, rules_json)
+    published = run(flights_csv, rules_json).saved
 
     header, *rows = flights_csv.splitlines(keepends=True)
     left = [row for row in rows if rng.random() < 0.96]
@@ -168,7 +150,7 @@ def roll(seed):
         part = [row for row in rows if start <= departs[row.split(",")[0]] < horizon]
         _, saved = replan(header + "".join(part), EXAMPLE_RULES, saved, start)
         flown |= {name for name in worked(saved) if start <= departs[name] < end}
-    assert flown == worked(run(whole, EXAMPLE_RULES, start=START + timedelta(hours=12))[1])
+    assert flown == worked(run(whole, EXAMPLE_RULES, start=START + timedelta(hours=12)).saved)
 
 
 if __name__ == "__main__":

@@ -1,7 +1,7 @@
 #!/usr/bin/env python3
 """Plans a week of two made-up airlines with the built program, and audits what it prints."""
 from airline import schedule
-from audit import plan_and_audit
+from program import plan_and_audit
 
 # The costs are the lowest that any search found during tuning. A plan has to be within 0.5%.
 for aircraft, expected_uncovered, best_known in [(25, 55, 710_632), (100, 173, 2_687_570)]:
