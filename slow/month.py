@@ -4,10 +4,10 @@ import sys
 from pathlib import Path
 
 sys.path.insert(0, str(Path(__file__).resolve().parent.parent / "test"))
-from airline import schedule
+from airline import moved, schedule
 from audit import EXAMPLE_RULES, audit
 from program import run
-from replanning import audit_replan, moved
+from replan_audit import audit_replan
 
 month = schedule(aircraft=100, days=30)
 afresh = run(month, EXAMPLE_RULES)

@@ -1,11 +1,15 @@
-"""Makes up a schedule: aircraft that fly out of hubs, and often spend the night at a spoke.
+"""Makes up airlines: their rules, and aircraft that fly out of hubs and often sleep at a spoke.
 
-Usage: python3 airline.py AIRCRAFT DAYS [SEED]. The first hubs are the bases of examples/rules.json.
+python3 airline.py AIRCRAFT DAYS [SEED] prints a schedule.
+The first hubs are the bases of examples/rules.json.
 """
+import json
 import math
 import random
 import sys
 from datetime import datetime, timedelta, timezone
+
+from audit import DEFAULTS
 
 HUBS = ["AMS", "CPH", "LHR"]
 START = datetime(2027, 3, 1, tzinfo=timezone.utc)
@@ -34,6 +38,72 @@ def schedule(aircraft, days, seed=1):
                 rows.append(f"XA{len(rows)},{here},{there},{departs},{arrives}")
                 here, now = there, lands + timedelta(minutes=5 * rng.randrange(7, 16))
     return "\n".join(rows) + "\n"
+
+
+def moved(row, minutes, longer=0):
+    """A schedule's row, for a flight that leaves so much later and takes so much longer."""
+    *cells, departs, arrives = row.strip().split(",")
+    for time, later in [(departs, minutes), (arrives, minutes + longer)]:
+        cells.append((datetime.fromisoformat(time) + timedelta(minutes=later)).isoformat())
+    return ",".join(cells) + "\n"
+
+
+def random_rules(rng):
+    # The schedules' times are multiples of five minutes, so trips often just meet or miss a limit.
+    def minutes(least, most):
+        return rng.randrange(least, most + 1, 5) - (rng.random() < 0.2 and least > 0)
+
+    def amount(most):
+        return rng.randint(0, most * 100) / 100
+
+    def window():
+        opens, closes = (f"{at // 60:02}:{at % 60:02}" for at in rng.sample(range(0, 1440, 5), 2))
+        return {"reporting_from": opens, "before": closes, "max_minutes": minutes(240, 600)}
+
+    rules = {
+        "bases": rng.sample(HUBS, rng.randint(1, 3)),
+        "connection": {
+            "min_minutes": minutes(0, 60),
+            "min_minutes_at": {rng.choice(HUBS): minutes(0, 120)},
+            "max_minutes": minutes(90, 300),
+        },
+        "duty": {
+            "report_minutes": minutes(0, 90),
+            "release_minutes": minutes(0, 30),
+            "max_minutes": minutes(300, 840),
+            "shorter": [window(), window()],
+            "max_flying_minutes": minutes(150, 540),
+            "max_flights": rng.randint(1, 5),
+        },
+        "rest": {
+            "min_minutes": minutes(360, 900),
+            "max_minutes": minutes(960, 3600),
+            "at_least_previous_duty": rng.random() < 0.8,
+        },
+        "trip": {
+            "max_minutes": minutes(1200, 8640),
+            "max_duties": rng.randint(1, 7),
+            "max_flying_minutes": minutes(300, 1800),
+        },
+        "pay": {
+            "per_hour": amount(400),
+            "ride_percent": amount(100),
+            "min_minutes_per_duty": minutes(0, 300),
+            "duty_percent": amount(70),
+            "away_percent": amount(35),
+        },
+        "expenses": {
+            "hotel_night": amount(500),
+            "hotel_night_at": {rng.choice(HUBS): amount(900), "S01": amount(900)},
+            "ride": amount(300),
+            "allowance_per_hour": amount(20),
+        },
+    }
+    for section, optional in DEFAULTS.items():
+        for name in optional:
+            if rng.random() < 0.3:
+                del rules[section][name]
+    return json.dumps(rules)
 
 
 if __name__ == "__main__":

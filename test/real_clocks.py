@@ -6,9 +6,8 @@ import json
 import random
 from datetime import datetime, timedelta, timezone
 
-from airline import START, schedule
+from airline import START, random_rules, schedule
 from audit import audit
-from other_rules import random_rules
 from program import run
 
 # Zones that change their clocks together, and when. The dates are past, so that the program's copy
