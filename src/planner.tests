@@ -2,7 +2,7 @@ import random
 import ./model { Draw }
 import ./pay
 import ./rules { Expenses, Money, PayRules, Share, TripRules }
-import ./samples { at, flight, usual_rules }
+import ./samples { at, flight, moved, usual_rules }
 import ./schedule { Airport }
 
 fn total_cost(plan: Plan) -> Money { plan.trips.sum(trip => pay.cost(trip, plan.rules).total()) }
@@ -53,11 +53,6 @@ test "chained flights nearly always get the cheapest plan, and one gets a much d
     == (dearer, over_one_percent, some(worst))
 }
 
-fn days_later(flights: [Flight], days: Int) -> List<Flight> {
-  later = at(days, 0)
-  flights.map(leg => Flight { ..leg, departs: leg.departs + later, arrives: leg.arrives + later })
-}
-
 // A large schedule gets a narrower search. This one's cheapest plan is known, because it's made of
 // small ones that are too far apart for a trip to join.
 test "2,100 flights get a plan within 1% of the cheapest" {
@@ -68,7 +63,7 @@ test "2,100 flights get a plan within 1% of the cheapest" {
   for part in 0..150 {
     (few, _) = model.airline(:busy_ordinary, part, 14)
     least += model.least_cost(few, rules)
-    flights.append(days_later(few, 50 * part))
+    flights.append(few.map(leg => moved(leg, at(50 * part, 0))))
   }
 
   expect excess(total_cost(make_plan(flights, rules).plan), least) <= 1
@@ -296,10 +291,13 @@ test "no price is so low or so high that a flight is dropped" {
 const week_flights: Str = embed "../test/week.csv"
 const week_rules: Str = embed "../test/week.json"
 
+// A scheduler was once given a plan for this week in which one trip did nothing but work ZZ103. The
+// plan has to be at least as cheap as that one, with the crew that rode ZZ103 working it instead.
 test "no crew is sent out for ZZ103, when another rides it and could work it" {
+  (wasteful_plan, saved_by_taking_over) = (Money(129_037.87), Money(1_746.37))
   plan = make_plan(schedule.parse(week_flights), rules.parse(week_rules)).plan
   expect plan.uncovered.size == 5
-  expect total_cost(plan) <= Money(129_037.87) - Money(1_746.37)
+  expect total_cost(plan) <= wasteful_plan - saved_by_taking_over
 }
 
 fn nights_and_rides(plan: Plan) -> (Int, Int) {
@@ -359,7 +357,7 @@ test "700 flights with something free get the cheapest plan, and nearly the fewe
     (few, _) = model.airline(:busy_ordinary, part, 14)
     best = model.best_totals(few, rules)
     (least, fewest) = (least + best.0, fewest + best.1)
-    flights.append(days_later(few, 50 * part))
+    flights.append(few.map(leg => moved(leg, at(50 * part, 0))))
   }
 
   plan = make_plan(flights, rules).plan
@@ -373,9 +371,7 @@ fn disrupted(flights: [Flight], rules: Rules, seed: Int) -> (List<Flight>, Rules
   var rng = random.stream(seed, 1), left = List<Flight>(), stricter = rules
   for leg in flights {
     delay = if rng.chance(0.05) { 15 } else { 0 }
-    if rng.chance(0.95) {
-      left.push(Flight { ..leg, departs: leg.departs + delay, arrives: leg.arrives + delay })
-    }
+    if rng.chance(0.95) { left.push(moved(leg, delay)) }
   }
 
   if rng.chance(0.25) { stricter.duty.max_flying_minutes = rng.between(150, 300) }

@@ -67,7 +67,8 @@ test "thinning every crowd blocks the same flights as thinning none, for the sam
   }
 }
 
-// Without this, the test above could go on passing while it tried only short trips.
+// Without this, "a flight gets a route just when some trip could work it" could go on passing while
+// it tried only short trips.
 test "the drawn airlines have many flights that only a long trip can work" {
   set_time_limit(120s)
   var needing_duties = [0; 7], needing_long_layover = 0

@@ -11,6 +11,10 @@ from program import run
 ISLANDS = ["AMS", "A", "B", "C"]
 HEADER = "flight,from,to,departs,arrives\n"
 
+# The shuttles' week as it was planned before src/reach.stet thinned crowds, which took minutes.
+# Being quicker may cost up to 1% more, but no coverage.
+UNTHINNED_CENTS, UNTHINNED_UNCOVERED = 118_281_191, 36
+
 
 def row(name, here, there, day, departs, minutes):
     times = [f"2027-03-{day:02}T{t // 60:02}:{t % 60:02}+01:00" for t in (departs, departs + minutes)]
@@ -63,7 +67,7 @@ if __name__ == "__main__":
     rules["connection"]["min_minutes"] = 10
 
     uncovered, cents = plan_and_keep(shuttles(7), rules, most_seconds)
-    assert uncovered == 36 and cents <= 118_281_191 * 1.01, (uncovered, cents)
+    assert uncovered == UNTHINNED_UNCOVERED and cents <= UNTHINNED_CENTS * 1.01, (uncovered, cents)
 
     for seed in range(3):
         print("seed", seed, flush=True)
