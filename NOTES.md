@@ -4,8 +4,8 @@
 There are none.
 
 ## Rules that must always hold
-1. Every flight in the period has exactly one working crew or is listed as uncovered, and never both.
-   No past flight has two working crews either.
+1. Every flight in the period has exactly one working crew or is listed as uncovered, and never
+   both. No past flight has two working crews either.
 2. Every trip leaves from its own base and returns to it, each leg leaves from where the last one
    landed, and at least one leg is work.
 3. Every trip meets all the supplied limits to the minute, at the schedule's times, past or not, and
@@ -21,16 +21,18 @@ There are none.
 9. A published trip that can still be flown legally, at its flights' new times, keeps its number,
    its journey and all its work, unless that would break rule 1. It's marked as retimed exactly when
    one of its departures or arrivals differs from the saved one.
-10. Keeping a plan just saved, with the same schedule, rules and TIME, changes no trip and adds none.
-    But a past leg that lost a flight to a trip that wasn't saved again may now follow it.
+10. Keeping a plan just saved, with the same schedule, rules and TIME, changes no trip and adds
+    none. But a past leg that lost a flight to a trip that wasn't saved again may now follow it.
 11. No new trip works or rides a past flight, and no past ride becomes work.
 12. Bad input or a failed write leaves the `--save` file untouched.
 13. A flight that several saved legs would work goes to one whose nearest flight it is, ahead of any
-    for which it's a second choice. After that the nearest saved departure wins, and then the earlier.
+    for which it's a second choice. After that the nearest saved departure wins, and then the
+    earlier.
     - Only a kept trip holds a flight that's still to come. Any trip holds a past one.
-    - The loser follows the nearest flight that it can win, if its crew can fly that. A leg that was
-      saved as past follows it even if not, and its trip is dropped. A nearer leg of the same trip
-      beats it like any other.
+    - The loser follows the nearest flight that it can win, if its crew can fly that, and otherwise
+      `isn't scheduled as saved`. But a leg that was saved as past follows it regardless, and its
+      trip is then dropped for the limit that it breaks.
+    - Two legs of one kept trip contest a flight like any others.
     - If the winner is dropped, the loser goes back to the flight, but only if it legally can.
     - If several trips each lose a flight to another of them, and only one can be kept, it's the one
       with the lowest number. But if a winner can't get home without the loser's work, both are
@@ -46,8 +48,9 @@ There are none.
 - No limit spans trips, which is the roster's job.
 - A crew never lays over at its own base: resting there ends the trip. It may pass through during a
   duty, and may lay over at another base.
-- The minimum connection time also holds across a layover, and for a crew that stays on its aircraft.
-  If an airport's own minimum is above `connection.max_minutes`, crews can only lay over there.
+- The minimum connection time also holds across a layover, and for a crew that stays on its
+  aircraft. If an airport's own minimum is above `connection.max_minutes`, crews can only lay over
+  there.
 - A crew rides out and back only where waiting would cost more, take more nights than it saves in
   rides, or break a limit. So it may be sent on rides to shorten a layover, if they cost less than a
   room.
@@ -71,6 +74,7 @@ There are none.
 - Trips are printed in order of their first departure, ties by number, and uncovered flights in
   order of their departure.
 - At an airport with no zone, a report is printed by the offset of the duty's first departure, and a
-  release by that of its last arrival. A kept leg that's in the schedule goes by the schedule's offset.
-- An airport that the rules name but no flight touches gets a warning. That warning and the one about
-  zones look at the whole schedule, past or not, and at the past legs of trips under way.
+  release by that of its last arrival. A kept leg that's in the schedule goes by the schedule's
+  offset.
+- An airport that the rules name but no flight touches gets a warning. That warning and the one
+  about zones look at the whole schedule, past or not, and at the past legs of trips under way.
